@@ -16,32 +16,123 @@ pub type Permit { number: Int, granted_at: MonotonicTime }
 
 Permit is Equal
 
+// Reserves a percentage of the limit for one class, rounded down to whole permits.
+pub data Share<Class> { class: Class, percent: Int }
+
+// Why a limiter couldn't be made.
+pub type SetupError = negative_share | repeated_class | shares_over_100
+
+SetupError is Shown {
+  fn text(self) -> Text {
+    match self {
+      :negative_share => "a share can't be negative"
+      :repeated_class => "a class can have only one share"
+      :shares_over_100 => "the shares add up to more than 100 percent"
+    }
+  }
+}
+
 // Why a request wasn't admitted.
-pub type Refusal = at_limit
+pub type Refusal = at_limit | reserved_for_others
+
+Refusal is Shown {
+  fn text(self) -> Text {
+    match self {
+      :at_limit => "the concurrency limit has been reached"
+      :reserved_for_others => "the remaining permits are reserved for other classes"
+    }
+  }
+}
+
+type Percent = Int where 0 <= it <= 100
+
+// What's kept for each class that has a share.
+type Lane { percent: Percent, held: Size = 0 }
 
 pub type Limiter<Class: Key + Copy + Owned> {
-  limit: Int,
+  limit: Size,
+  lanes: Map<Class, Lane>,
   holders: Map<Permit, Class> = Map(),  // The permits that are in flight.
   next_number: Int = 0,
 }
   claim every permit, _ in @holders { permit.number < @next_number }
+  claim every class, lane in @lanes { lane.held == @holders.values().count(each => each == class) }
+  claim @lanes.values().sum(lane => lane.percent) <= 100
 
-pub fn Limiter.new(limit: Int) -> Limiter<Class> { Limiter { limit } }
+// Makes a limiter. A class that isn't listed has no reservation, but can use the permits that
+// nobody has reserved.
+pub fn Limiter.new(limit: Size, shares: [Share<Class>] = []) -> Limiter<Class> fails SetupError {
+  var lanes = Map<Class, Lane>(), unreserved: Percent = 100
+  for share in shares {
+    invariant lanes.values().sum(lane => lane.percent) == 100 - unreserved
+    invariant every _, lane in lanes { lane.held == 0 }
+
+    if share.percent < 0 { fail :negative_share }
+    if lanes.has(share.class) { fail :repeated_class }
+    if share.percent > unreserved { fail :shares_over_100 }
+    lanes[share.class] = Lane { percent: share.percent }
+    unreserved -= share.percent
+  }
+
+  Limiter { limit, lanes }
+}
 
 // Grants a permit for one request, or fails at once. Release every permit that you're granted.
 pub fn Limiter.acquire(edit self, class: Class, now: MonotonicTime) -> Permit fails Refusal {
-  claim if succeeds {
-    old @in_flight() < @limit() and @in_flight() == old @in_flight() + 1
-  }
+  spec before = old self
+  spec has_room = before.in_flight() < before.limit()
 
-  claim if succeeds { @is_held(result) and not (old self).is_held(result) }
-  claim if fails { identical(self, old self) }
+  // A class within its share only needs a free permit. Any other needs one that isn't reserved.
+  claim succeeds
+    == (has_room
+      and (before.held_by(class) < before.reserved_for(class)
+        or before.in_flight() + before.owed() < before.limit()))
 
-  if @in_flight() >= @limit() { fail :at_limit }
+  claim if succeeds { @is_held(result) and not before.is_held(result) }
+  claim if succeeds { @in_flight() == before.in_flight() + 1 } else { identical(self, before) }
+
+  if @refusal(class) is some(reason) { fail reason }
   permit = Permit { number: @next_number, granted_at: now }
   @next_number += 1
   @holders[permit] = class
+  if edit @lanes.get(class) is some(lane) { lane.held += 1 }
   permit
+}
+
+fn Limiter.refusal(self, class: Class) -> Refusal? {
+  if @in_flight() >= @limit() { return :at_limit }
+  if @lanes.get(class) is some(lane) and lane.unused(@limit()) > 0 { return none }
+  if @has_unreserved_permit() { none } else { :reserved_for_others }
+}
+
+// Whether a permit would still be free if every class filled its reservation.
+fn Limiter.has_unreserved_permit(self) -> Bool {
+  claim result == (@in_flight() + @owed() < @limit())
+
+  var free = @limit() - @in_flight()
+  for at in 0..@lanes.size {
+    invariant free == @limit() - @in_flight() - owed_to(@lanes.values()[..at], @limit())
+
+    if free <= 0 { return false }
+    free -= @lanes.value_at(at).unused(@limit())
+  }
+
+  free > 0
+}
+
+fn Lane.unused(self, limit: Int) -> Int {
+  require limit >= 0
+  claim result == max(limit * @percent / 100 - @held, 0)
+
+  max(@reserved(limit) - @held, 0)
+}
+
+// Rounding down keeps the reservations within the limit.
+fn Lane.reserved(self, limit: Int) -> Int {
+  require limit >= 0
+  claim result == limit * @percent / 100
+
+  limit.mul_div(@percent, 100, :floor) else never
 }
 
 // Takes a permit back. If it isn't in flight, this changes nothing and returns false.
@@ -54,7 +145,9 @@ pub fn Limiter.release(edit self, permit: Permit) -> ignorable Bool {
     other == permit or @is_held(other) == (old self).is_held(other)
   }
 
-  @holders.swap_remove(permit) is not none
+  class = @holders.swap_remove(permit) else return false
+  if edit @lanes.get(class) is some(lane) { lane.held -= 1 }
+  true
 }
 
 // How many permits may be in flight at once.
@@ -65,3 +158,28 @@ pub fn Limiter.in_flight(self) -> Int { @holders.size }
 
 // Whether a permit was granted by this limiter and hasn't been released.
 pub fn Limiter.is_held(self, permit: Permit) -> Bool { @holders.has(permit) }
+
+// How many permits are reserved for a class at the current limit, whether or not it's using them.
+pub fn Limiter.reserved_for(self, class: Class) -> Int {
+  claim result == @limit() * @percent_of(class) / 100
+
+  if @lanes.get(class) is some(lane) { lane.reserved(@limit()) } else { 0 }
+}
+
+// The claims are written in terms of these definitions, which are never compiled.
+
+pub spec fn Limiter.percent_of(self, class: Class) -> Int { @lanes.get(class)?.percent else 0 }
+
+// How many of the permits in flight were granted to a class.
+pub spec fn Limiter.held_by(self, class: Class) -> Int {
+  @holders.values().count(each => each == class)
+}
+
+// How many more permits the classes would need to fill all of their reservations.
+pub spec fn Limiter.owed(self) -> Int { owed_to(@lanes.values(), @limit()) }
+
+spec fn owed_to(lanes: [Lane], limit: Int) -> Int {
+  claim result >= 0
+
+  lanes.sum(lane => max(limit * lane.percent / 100 - lane.held, 0))
+}
