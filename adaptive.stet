@@ -8,6 +8,8 @@ pub module
 // A panic in a limiter that tasks share would end the whole process.
 must only panic explicitly
 
+import ./estimate { Estimate }
+
 // The right to run one request. It can be copied, since only its first release counts.
 //
 // The number is unique within one limiter. The time is part of a permit's identity too, so that
@@ -16,15 +18,25 @@ pub type Permit { number: Int, granted_at: MonotonicTime }
 
 Permit is Equal
 
+// How a request ended.
+// - `succeeded`: the service did the work.
+// - `failed`: the service showed a sign of overload, such as a timeout or a 503.
+// - `ignored`: the request says nothing about the service's load, as when its caller canceled it.
+pub type Outcome = succeeded | failed | ignored
+
+// The range that the limit stays in. It starts at `initial`, or else at `min`.
+pub data Bounds { min: Int, max: Int, initial: Int? = none }
+
 // Reserves a percentage of the limit for one class, rounded down to whole permits.
 pub data Share<Class> { class: Class, percent: Int }
 
 // Why a limiter couldn't be made.
-pub type SetupError = negative_share | repeated_class | shares_over_100
+pub type SetupError = bad_bounds | negative_share | repeated_class | shares_over_100
 
 SetupError is Shown {
   fn text(self) -> Text {
     match self {
+      :bad_bounds => "the bounds must have 1 <= min <= initial <= max"
       :negative_share => "a share can't be negative"
       :repeated_class => "a class can have only one share"
       :shares_over_100 => "the shares add up to more than 100 percent"
@@ -50,22 +62,54 @@ type Percent = Int where 0 <= it <= 100
 type Lane { percent: Percent, held: Size = 0 }
 
 pub type Limiter<Class: Key + Copy + Owned> {
-  limit: Size,
+  estimate: Estimate,
   lanes: Map<Class, Lane>,
   holders: Map<Permit, Class> = Map(),  // The permits that are in flight.
   next_number: Int = 0,
+  first_since_backoff: Int = 0,  // Permits numbered below this predate the last cut for a failure.
 }
   claim every permit, _ in @holders { permit.number < @next_number }
   claim every class, lane in @lanes { lane.held == @holders.values().count(each => each == class) }
   claim @lanes.values().sum(lane => lane.percent) <= 100
+  claim 1 <= @min_limit() <= @limit() <= @max_limit()
+  claim every pub method {
+    @min_limit() == old @min_limit()
+      and @max_limit() == old @max_limit()
+      and @has_shares_of(old self)
+  }
 
 // Makes a limiter. A class that isn't listed has no reservation, but can use the permits that
 // nobody has reserved.
-pub fn Limiter.new(limit: Size, shares: [Share<Class>] = []) -> Limiter<Class> fails SetupError {
+pub fn Limiter.new(bounds: Bounds, shares: [Share<Class>] = []) -> Limiter<Class> fails SetupError {
+  claim if succeeds {
+    result.min_limit() == bounds.min and result.max_limit() == bounds.max
+  }
+
+  claim if succeeds {
+    result.limit() == (bounds.initial else bounds.min) and result.in_flight() == 0
+  }
+
+  claim if succeeds {
+    every share in shares { result.percent_of(share.class) == share.percent }
+  }
+
+  claim if succeeds {
+    every class: Class {
+      result.percent_of(class) == 0 or any share in shares { share.class == class }
+    }
+  }
+
+  initial = bounds.initial else bounds.min
+  if not 1 <= bounds.min <= initial <= bounds.max { fail :bad_bounds }
+
   var lanes = Map<Class, Lane>(), unreserved: Percent = 100
-  for share in shares {
+  for at, share in shares {
     invariant lanes.values().sum(lane => lane.percent) == 100 - unreserved
     invariant every _, lane in lanes { lane.held == 0 }
+    invariant every done in shares[..at] { lanes.get(done.class)?.percent == done.percent }
+    invariant every class, _ in lanes {
+      any done in shares[..at] { done.class == class }
+    }
 
     if share.percent < 0 { fail :negative_share }
     if lanes.has(share.class) { fail :repeated_class }
@@ -74,7 +118,7 @@ pub fn Limiter.new(limit: Size, shares: [Share<Class>] = []) -> Limiter<Class> f
     unreserved -= share.percent
   }
 
-  Limiter { limit, lanes }
+  Limiter { estimate: Estimate.new(bounds.min, bounds.max, initial), lanes }
 }
 
 // Grants a permit for one request, or fails at once. Release every permit that you're granted.
@@ -135,8 +179,9 @@ fn Lane.reserved(self, limit: Int) -> Int {
   limit.mul_div(@percent, 100, :floor) else never
 }
 
-// Takes a permit back. If it isn't in flight, this changes nothing and returns false.
-pub fn Limiter.release(edit self, permit: Permit) -> ignorable Bool {
+// Takes a permit back, and learns from its outcome. If the permit isn't in flight, this changes
+// nothing and returns false.
+pub fn Limiter.release(edit self, permit: Permit, outcome: Outcome) -> ignorable Bool {
   claim result == (old self).is_held(permit) and not @is_held(permit)
   claim if result { @in_flight() == old @in_flight() - 1 } else { identical(self, old self) }
 
@@ -145,13 +190,30 @@ pub fn Limiter.release(edit self, permit: Permit) -> ignorable Bool {
     other == permit or @is_held(other) == (old self).is_held(other)
   }
 
+  // A failure cuts the limit, unless its request was already running at the last such cut.
+  claim if result and outcome is :failed and permit.number >= old @first_since_backoff {
+    @limit() < old @limit() or @limit() == @min_limit()
+  }
+
   class = @holders.swap_remove(permit) else return false
   if edit @lanes.get(class) is some(lane) { lane.held -= 1 }
+  if outcome is :failed { @learn_from_failure(permit) }
   true
 }
 
-// How many permits may be in flight at once.
-pub fn Limiter.limit(self) -> Int { @limit }
+// Requests that were running together usually fail for one reason, so they share one cut.
+fn Limiter.learn_from_failure(edit self, permit: Permit) {
+  if permit.number < @first_since_backoff { return }
+  @estimate.back_off()
+  @first_since_backoff = @next_number
+}
+
+// How many permits may be in flight at once. Just after a cut, more than this may still be.
+pub fn Limiter.limit(self) -> Int { @estimate.limit }
+
+pub fn Limiter.min_limit(self) -> Int { @estimate.min_limit }
+
+pub fn Limiter.max_limit(self) -> Int { @estimate.max_limit }
 
 // How many permits have been granted and not yet released.
 pub fn Limiter.in_flight(self) -> Int { @holders.size }
@@ -169,6 +231,10 @@ pub fn Limiter.reserved_for(self, class: Class) -> Int {
 // The claims are written in terms of these definitions, which are never compiled.
 
 pub spec fn Limiter.percent_of(self, class: Class) -> Int { @lanes.get(class)?.percent else 0 }
+
+pub spec fn Limiter.has_shares_of(self, other: Limiter<Class>) -> Bool {
+  every class: Class { @percent_of(class) == other.percent_of(class) }
+}
 
 // How many of the permits in flight were granted to a class.
 pub spec fn Limiter.held_by(self, class: Class) -> Int {
