@@ -62,7 +62,7 @@ type Percent = Int where 0 <= it <= 100
 type Lane { percent: Percent, held: Size = 0 }
 
 pub type Limiter<Class: Key + Copy + Owned> {
-  estimate: Estimate,
+  estimate: Estimate<Class?>,  // The classes that have no share count as one kind, none.
   lanes: Map<Class, Lane>,
   holders: Map<Permit, Class> = Map(),  // The permits that are in flight.
   next_number: Int = 0,
@@ -179,9 +179,14 @@ fn Lane.reserved(self, limit: Int) -> Int {
   limit.mul_div(@percent, 100, :floor) else never
 }
 
-// Takes a permit back, and learns from its outcome. If the permit isn't in flight, this changes
-// nothing and returns false.
-pub fn Limiter.release(edit self, permit: Permit, outcome: Outcome) -> ignorable Bool {
+// Takes a permit back, and learns from its latency and outcome. If the permit isn't in flight, this
+// changes nothing and returns false.
+pub fn Limiter.release(
+  edit self,
+  permit: Permit,
+  now: MonotonicTime,
+  outcome: Outcome,
+) -> ignorable Bool {
   claim result == (old self).is_held(permit) and not @is_held(permit)
   claim if result { @in_flight() == old @in_flight() - 1 } else { identical(self, old self) }
 
@@ -195,14 +200,35 @@ pub fn Limiter.release(edit self, permit: Permit, outcome: Outcome) -> ignorable
     @limit() < old @limit() or @limit() == @min_limit()
   }
 
+  // The limit rises only on a success, and never while most permits sit unused.
+  claim if @limit() > old @limit() {
+    outcome is :succeeded and old @limit() - old @in_flight() <= old @in_flight()
+  }
+
+  claim if outcome is :ignored { identical(@estimate, old @estimate) }
+
+  in_flight = @in_flight()
   class = @holders.swap_remove(permit) else return false
   if edit @lanes.get(class) is some(lane) { lane.held -= 1 }
-  if outcome is :failed { @learn_from_failure(permit) }
+  match outcome {
+    :succeeded => @learn_from_success(class, now - permit.granted_at, in_flight)
+    :failed => @learn_from_failure(permit)
+    :ignored => {}
+  }
+
   true
+}
+
+fn Limiter.learn_from_success(edit self, class: Class, latency: Duration, in_flight: Size) {
+  // The caller's times are out of order, so the real latency is unknown.
+  if latency < 0s { return }
+  kind: Class? = if @lanes.has(class) { class } else { none }
+  @estimate.note_success(kind, latency, in_flight)
 }
 
 // Requests that were running together usually fail for one reason, so they share one cut.
 fn Limiter.learn_from_failure(edit self, permit: Permit) {
+  @estimate.note_failure()
   if permit.number < @first_since_backoff { return }
   @estimate.back_off()
   @first_since_backoff = @next_number

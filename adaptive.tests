@@ -9,7 +9,7 @@ test "permits are granted up to the limit, and a release makes room" {
   first = limiter.acquire(:browse, start)
   _ = limiter.acquire(:bulk, start)
   expect limiter.acquire(:checkout, start) fails :at_limit
-  expect limiter.release(first, :succeeded)
+  expect limiter.release(first, start, :succeeded)
   _ = limiter.acquire(:checkout, start)
   expect limiter.in_flight() == 2
 }
@@ -17,16 +17,16 @@ test "permits are granted up to the limit, and a release makes room" {
 test "a repeated release doesn't free the permit that took its place" {
   var limiter = Limiter<Traffic>.new(fixed(1))
   first = limiter.acquire(:browse, start)
-  expect limiter.release(first, :succeeded)
+  expect limiter.release(first, start, :succeeded)
   second = limiter.acquire(:browse, start)
-  expect not limiter.release(first, :succeeded)
+  expect not limiter.release(first, start, :succeeded)
   expect limiter.is_held(second) and limiter.in_flight() == 1
 }
 
 test "a permit that another limiter granted at another time is ignored" {
   var ours = Limiter<Traffic>.new(fixed(1)), theirs = Limiter<Traffic>.new(fixed(1))
   _ = ours.acquire(:browse, start)
-  expect not ours.release(theirs.acquire(:browse, start + 1us), :succeeded)
+  expect not ours.release(theirs.acquire(:browse, start + 1us), start, :succeeded)
   expect ours.in_flight() == 1
 }
 
@@ -57,7 +57,7 @@ test "a class can go beyond its share, into the permits that nobody reserved" {
 test "a reserved permit that's released goes back to its class" {
   var limiter = Limiter<Traffic>.new(fixed(4), [share(:checkout, 50)])
   _ = take_all(edit limiter, :bulk)
-  limiter.release(take_all(edit limiter, :checkout)[0], :succeeded)
+  limiter.release(take_all(edit limiter, :checkout)[0], start, :succeeded)
   expect limiter.acquire(:bulk, start) fails :reserved_for_others
   expect take_all(edit limiter, :checkout).size == 1
 }
@@ -85,14 +85,14 @@ test "bounds that contradict each other are refused" {
 test "failures cut the limit by a tenth each, down to its minimum" {
   var limiter = Limiter<Traffic>.new(Bounds { min: 8, max: 20, initial: 14 })
   for expected in [12, 10, 9, 8, 8] {
-    limiter.release(limiter.acquire(:browse, start), :failed)
+    limiter.release(limiter.acquire(:browse, start), start, :failed)
     expect limiter.limit() == expected
   }
 }
 
 test "requests that fail together cut the limit once" {
   var limiter = Limiter<Traffic>.new(Bounds { min: 1, max: 100, initial: 100 })
-  for permit in take_all(edit limiter, :bulk) { limiter.release(permit, :failed) }
+  for permit in take_all(edit limiter, :bulk) { limiter.release(permit, start, :failed) }
   expect limiter.limit() == 90
 }
 
@@ -100,12 +100,12 @@ test "a cut revokes nothing, and nobody is admitted until enough work finishes" 
   var limiter =
     Limiter<Traffic>.new(Bounds { min: 1, max: 30, initial: 30 }, [share(:checkout, 50)])
   permits = take_all(edit limiter, :bulk) + take_all(edit limiter, :checkout)
-  limiter.release(permits[29], :failed)
+  limiter.release(permits[29], start, :failed)
   expect limiter.limit() == 27 and limiter.in_flight() == 29
   expect permits[..29].all(permit => limiter.is_held(permit))
   for permit in permits[26..29] {
     expect limiter.acquire(:checkout, start) fails :at_limit
-    limiter.release(permit, :ignored)
+    limiter.release(permit, start, :ignored)
   }
 
   expect limiter.acquire(:bulk, start) fails :reserved_for_others
@@ -117,6 +117,97 @@ test "the largest limit can be shared and cut" {
   var limiter =
     Limiter<Traffic>.new(Bounds { min: 1, max: most, initial: most }, [share(:bulk, 100)])
   expect limiter.reserved_for(:bulk) == most
-  limiter.release(limiter.acquire(:bulk, start), :failed)
+  limiter.release(limiter.acquire(:bulk, start), start, :failed)
   expect limiter.limit() == 8_301_034_833_169_298_226
+}
+
+fn starting_at(initial: Int, shares: [Share<Traffic>] = []) -> Limiter<Traffic> {
+  Limiter.new(Bounds { min: 1, max: 100, initial }, shares)
+}
+
+// Finishes `count` requests that each take `latency`, with as many at once as the limiter and
+// `callers` allow. It returns every limit that it sees, in order.
+fn serve(
+  edit limiter: Limiter<Traffic>,
+  count: Int,
+  latency: Duration,
+  callers: Int = 1000,
+  class: Traffic = :browse,
+) -> List<Int> {
+  var running = List<Permit>(), limits: List<Int> = [limiter.limit()]
+  for _ in 0..count {
+    while running.size < callers {
+      running.push(limiter.acquire(class, start) catch _ { break })
+    }
+
+    limiter.release(running.remove(0), start + latency, :succeeded)
+    limits.push(limiter.limit())
+  }
+
+  for permit in running { limiter.release(permit, start, :ignored) }
+  limits.dedup()
+  limits
+}
+
+test "steady latency grows the limit by its square root each round, up to its maximum" {
+  var limiter = Limiter<Traffic>.new(Bounds { min: 1, max: 20 })
+  expect serve(edit limiter, 1000, 10ms) == [1, 2, 3, 4, 6, 8, 10, 13, 16, 20]
+}
+
+test "the limit stops growing once most permits are unused" {
+  var limiter = starting_at(8)
+  expect serve(edit limiter, 1000, 10ms, callers: 5) == [8, 10, 13]
+  expect serve(edit limiter, 1000, 10ms, callers: 6) == [13]
+}
+
+test "a caller that works in batches reaches the maximum" {
+  var limiter = starting_at(each(1, 10, 30))
+  for _ in 0..200 {
+    for permit in take_all(edit limiter, :bulk) {
+      limiter.release(permit, start + 10ms, :succeeded)
+    }
+  }
+
+  expect limiter.limit() == 100
+}
+
+test "latency that climbs by more than half cuts the limit, and more deeply the higher it is" {
+  (latency, limits) = each((15ms, [100].list()), (16ms, [100, 50].list()), (5s, [100, 40].list()))
+  var limiter = starting_at(100)
+  _ = serve(edit limiter, 250, 10ms)
+  expect serve(edit limiter, 100, latency) == limits
+}
+
+test "one straggler doesn't cut the limit" {
+  var limiter = starting_at(100)
+  _ = serve(edit limiter, 250, 10ms)
+  _ = serve(edit limiter, 1, 1h)
+  expect serve(edit limiter, 500, 10ms) == [100]
+}
+
+test "a listed class that's always slow isn't mistaken for overload" {
+  var limiter = starting_at(100, [share(:bulk, 0)])
+  expect serve(edit limiter, 500, 10ms) == [100]
+  expect serve(edit limiter, 500, 5s, class: :bulk) == [100]
+}
+
+test "the limit doesn't grow between failures that keep coming" {
+  var limiter = starting_at(20)
+  _ = serve(edit limiter, 70, 10ms)
+  doomed = List.filled_by(10, _ => limiter.acquire(:bulk, start))
+  for permit in doomed {
+    limiter.release(permit, start, :failed)
+    _ = serve(edit limiter, 20, 10ms)
+  }
+
+  expect limiter.limit() == 18
+}
+
+test "a release that's timed before its grant frees the permit, and teaches nothing" {
+  var limiter = starting_at(1)
+  for _ in 0..500 {
+    expect limiter.release(limiter.acquire(:bulk, start + 1s), start, :succeeded)
+  }
+
+  expect limiter.limit() == 1
 }

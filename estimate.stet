@@ -3,22 +3,86 @@
 
 must only panic explicitly
 
+import ./latency { Baseline, Reading, Round }
+
 // A failure takes off one part in this many of the limit.
 const backoff_divisor = 10
 
-pub type Estimate {
+// Latency agrees with the baseline up to this slowdown.
+const tolerated_slowdown = 1.5
+
+// A cut for latency aims at this slowdown. It's below 1 so that the service's queue empties.
+const target_slowdown = 0.8
+
+// The least fraction of the limit that a cut for latency leaves.
+const deepest_cut = 0.4
+
+// Each Kind of request has its own baseline, so that a change in the mix doesn't look like
+// overload.
+pub type Estimate<Kind: Key + Copy + Owned> {
   pub readonly min_limit: Int,
   pub readonly max_limit: Int,
   pub readonly limit: Int,
+  baselines: Map<Kind, Baseline> = Map(),
+  round: Round = Round.new(),
+  to_skip: Size? = none,   // Successes to leave unmeasured, or none for all that are in flight.
+  may_grow: Bool = false,  // The last round earned a rise, which hasn't been needed yet.
 } where 1 <= min_limit <= limit <= max_limit
 
-pub fn Estimate.new(min_limit: Int, max_limit: Int, limit: Int) -> Estimate {
+pub fn Estimate.new(min_limit: Int, max_limit: Int, limit: Int) -> Estimate<Kind> {
   require 1 <= min_limit <= limit <= max_limit
 
   Estimate { min_limit, max_limit, limit }
 }
 
+// Learns from a request that succeeded. `in_flight` includes that request.
+pub fn Estimate.note_success(edit self, kind: Kind, latency: Duration, in_flight: Size) {
+  claim if @limit > old @limit { 2 * in_flight >= old @limit }
+  claim @min_limit == old @min_limit and @max_limit == old @max_limit
+
+  if @measure(kind, latency, in_flight) is some(reading) { @judge(reading) }
+
+  // The rise waits for a busy moment, since a round may well end at the quiet end of a batch.
+  if @may_grow and in_flight >= @limit - in_flight { @grow() }
+}
+
+// Forgets the successes that were leading up to a rise.
+pub fn Estimate.note_failure(edit self) {
+  @round = Round.new()
+  @may_grow = false
+}
+
 // Cuts the limit because a request failed.
 pub fn Estimate.back_off(edit self) {
   @limit = max(@limit - @limit.ceil_div(backoff_divisor), @min_limit)
+}
+
+fn Estimate.measure(edit self, kind: Kind, latency: Duration, in_flight: Size) -> Reading? {
+  // The first requests to finish are the quickest, and would make the baseline too low. Those that
+  // were running at a cut show the load from before it.
+  to_skip = @to_skip else in_flight
+  @to_skip = max(to_skip - 1, 0)
+  if to_skip > 0 { return none }
+
+  slowdown = try @baselines.get_or_insert(kind, Baseline.new()).observe(latency)
+  @round.add(slowdown, in_flight)
+}
+
+fn Estimate.judge(edit self, reading: Reading) {
+  // Taking off the error keeps noise, or one straggler, from passing for a climb.
+  @may_grow = reading.slowdown - reading.error <= tolerated_slowdown
+  if not @may_grow { @cut(reading) }
+}
+
+fn Estimate.grow(edit self) {
+  @limit += min(@limit.isqrt(), @max_limit - @limit)
+  @may_grow = false
+}
+
+// Once a service is saturated, its latency is in proportion to its load.
+fn Estimate.cut(edit self, reading: Reading) {
+  if @limit == @min_limit { return }
+  fraction = max(target_slowdown / reading.slowdown, deepest_cut)
+  @limit = (F64(@limit) * fraction).round().to_int_clamped(@min_limit, @limit - 1)
+  @to_skip = none
 }
