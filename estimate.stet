@@ -17,6 +17,12 @@ const target_slowdown = 0.8
 // The least fraction of the limit that a cut for latency leaves.
 const deepest_cut = 0.4
 
+// A slowdown below this is clearly better than the baseline.
+const beaten_slowdown = 0.95
+
+// Two readings clearly differ if the smaller is at most this fraction of the larger.
+const clear_change = 0.8
+
 // Each Kind of request has its own baseline, so that a change in the mix doesn't look like
 // overload.
 pub type Estimate<Kind: Key + Copy + Owned> {
@@ -25,8 +31,9 @@ pub type Estimate<Kind: Key + Copy + Owned> {
   pub readonly limit: Int,
   baselines: Map<Kind, Baseline> = Map(),
   round: Round = Round.new(),
-  to_skip: Size? = none,   // Successes to leave unmeasured, or none for all that are in flight.
+  to_skip: Size? = none,  // Successes to leave unmeasured, or none for all that are in flight.
   may_grow: Bool = false,  // The last round earned a rise, which hasn't been needed yet.
+  before_cut: Reading? = none,  // The last reading, if it led to a cut.
 } where 1 <= min_limit <= limit <= max_limit
 
 pub fn Estimate.new(min_limit: Int, max_limit: Int, limit: Int) -> Estimate<Kind> {
@@ -68,10 +75,31 @@ fn Estimate.measure(edit self, kind: Kind, latency: Duration, in_flight: Size) -
   @round.add(slowdown, in_flight)
 }
 
+// Each cut for latency is also an experiment, and the next reading says if the baselines are right.
 fn Estimate.judge(edit self, reading: Reading) {
+  before_cut = @before_cut.take()
+  @may_grow = false
+
   // Taking off the error keeps noise, or one straggler, from passing for a climb.
-  @may_grow = reading.slowdown - reading.error <= tolerated_slowdown
-  if not @may_grow { @cut(reading) }
+  if reading.slowdown - reading.error <= tolerated_slowdown {
+    // If a cut beat the baselines, they were measured with a queue in them.
+    is_too_high = before_cut is not none and reading.slowdown < beaten_slowdown
+    if is_too_high { @baselines.clear() } else { @may_grow = true }
+  } else if @limit == @min_limit or (before_cut is some(before) and was_futile(before, reading)) {
+    // Less load won't help, so this is the service's new normal.
+    @baselines.clear()
+  } else {
+    @cut(reading)
+  }
+}
+
+// Whether the load really fell after a cut, and latency stayed about where it was. If the cause is
+// a queue, latency falls in step with the load, so the square root lies halfway between the two.
+// Latency that's still climbing settles nothing.
+fn was_futile(before: Reading, after: Reading) -> Bool {
+  load_ratio = after.load / before.load
+  latency_ratio = after.slowdown / before.slowdown
+  load_ratio <= clear_change and load_ratio.sqrt() < latency_ratio < 1.0 / clear_change
 }
 
 fn Estimate.grow(edit self) {
@@ -81,8 +109,10 @@ fn Estimate.grow(edit self) {
 
 // Once a service is saturated, its latency is in proportion to its load.
 fn Estimate.cut(edit self, reading: Reading) {
-  if @limit == @min_limit { return }
+  require @limit > @min_limit
+
   fraction = max(target_slowdown / reading.slowdown, deepest_cut)
   @limit = (F64(@limit) * fraction).round().to_int_clamped(@min_limit, @limit - 1)
   @to_skip = none
+  @before_cut = reading
 }

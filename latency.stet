@@ -35,12 +35,19 @@ pub fn Baseline.observe(edit self, latency: Duration) -> F64? {
   micros / @usual
 }
 
-// What a round of requests showed. `error` is the standard error of the mean `slowdown`.
-pub data Reading { slowdown: F64, error: F64 }
+// What a round of requests showed. `error` is the standard error of the mean `slowdown`, and
+// `load` is the mean number of requests in flight.
+pub data Reading { slowdown: F64, error: F64, load: F64 }
 
 // The successes since the last reading. A round has as many as were in flight at once, so that it
 // lasts about as long as one request.
-pub type Round { size: Int = 0, peak_load: Int = 0, slowdown_sum: F64 = 0.0, square_sum: F64 = 0.0 }
+pub type Round {
+  size: Int = 0,
+  peak_load: Int = 0,
+  load_sum: F64 = 0.0,
+  slowdown_sum: F64 = 0.0,
+  square_sum: F64 = 0.0,
+}
 
 pub fn Round.new() -> Round { Round {} }
 
@@ -48,6 +55,7 @@ pub fn Round.new() -> Round { Round {} }
 pub fn Round.add(edit self, slowdown: F64, in_flight: Int) -> Reading? {
   @size += 1
   @peak_load = max(@peak_load, in_flight)
+  @load_sum += F64(in_flight)
   @slowdown_sum += slowdown
   @square_sum += slowdown * slowdown
   if @size < max(min_round_size, @peak_load) { return none }
@@ -60,5 +68,5 @@ fn Round.reading(self) -> Reading {
 
   // Rounding can leave the variance of equal numbers just below 0.
   variance = max(@square_sum / size - slowdown * slowdown, 0.0)
-  Reading { slowdown, error: (variance / (size - 1.0)).sqrt() }
+  Reading { slowdown, error: (variance / (size - 1.0)).sqrt(), load: @load_sum / size }
 }

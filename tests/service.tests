@@ -1,0 +1,143 @@
+// Tries the heuristic on a simulated service, which has a number of workers and a queue. Its
+// callers always have more work, so the best limit is close to the number of workers.
+
+import adaptive { Bounds, Limiter, Outcome, Permit, Share }
+import random
+
+type Traffic = quick | slow
+
+// How much the work varies from one request to the next.
+type Spread = constant | uniform | exponential
+
+data Service {
+  workers: Int,
+  work: Duration = 10ms,
+  spread: Spread,
+  slow_percent: Int = 0,   // A slow request is 100 times the work.
+  has_queue: Bool = true,  // If not, a request fails when every worker is busy.
+}
+
+data Job { permit: Permit, class: Traffic }
+data Running { permit: Permit, ends: MonotonicTime }
+
+// Means over a run. `load` is requests in flight and `busy` is workers at work, both per worker.
+data Report { load: F64, busy: F64, failed: F64, lowest_limit: Int }
+
+type World {
+  limiter: Limiter<Traffic>,
+  rng: random.Rng,
+  now: MonotonicTime = MonotonicTime.distant_past(),
+  queue: Deque<Job> = Deque(),
+  running: Heap<Running> = Heap(),
+}
+
+fn World.new(initial: Int) -> World {
+  shares = [Share { class: Traffic.slow, percent: 0 }]
+  limiter = Limiter.new(Bounds { min: 1, max: 1000, initial }, shares)
+  World { limiter, rng: random.new(each(1, 2, 3)) }
+}
+
+fn ends_first(a: Running, b: Running) -> Bool { a.ends < b.ends }
+
+fn World.work_for(edit self, service: Service, class: Traffic) -> Duration {
+  factor = match service.spread {
+    :constant => 1.0
+    :uniform => 0.5 + @rng.float()
+    :exponential => -(1.0 - @rng.float()).ln()
+  }
+
+  mean = if class is :slow { service.work * 100 } else { service.work }
+  Duration.from_float_seconds(mean.float_seconds() * factor) else panic("the work is finite")
+}
+
+// Sends all that the limiter admits, and returns how many of those requests failed.
+fn World.send(edit self, service: Service) -> Int {
+  var failures = 0
+  loop {
+    class: Traffic = if @rng.below(100) < service.slow_percent { :slow } else { :quick }
+    permit = @limiter.acquire(class, @now) catch _ { break }
+    if service.has_queue or @limiter.in_flight() <= service.workers {
+      @queue.push_back(Job { permit, class })
+    } else {
+      @limiter.release(permit, @now, Outcome.failed)
+      failures += 1
+    }
+  }
+
+  while @running.size < service.workers and @queue.pop_front() is some(job) {
+    ends = @now + @work_for(service, job.class)
+    @running.push(Running { permit: job.permit, ends }, ends_first)
+  }
+
+  failures
+}
+
+fn World.run(edit self, service: Service, requests: Int) -> Report {
+  var load = 0, busy = 0, failures = 0, lowest_limit = @limiter.limit()
+  for _ in 0..requests {
+    failures += @send(service)
+    load += @limiter.in_flight()
+    busy += @running.size
+    done = @running.pop(ends_first) else panic("an idle limiter always admits something")
+    @now = done.ends
+    @limiter.release(done.permit, @now, :succeeded)
+    lowest_limit = min(lowest_limit, @limiter.limit())
+  }
+
+  scale = F64(requests * service.workers)
+  failed = F64(failures) / F64(requests)
+  Report { load: F64(load) / scale, busy: F64(busy) / scale, failed, lowest_limit }
+}
+
+// After time to adapt, the workers are mostly busy, and queueing less than doubles latency.
+fn World.expect_to_settle(edit self, service: Service, requests: Int = 10_000) {
+  _ = @run(service, requests)
+  report = @run(service, 10_000)
+  expect report.busy > 0.85 and report.load < 2.0
+}
+
+test "the limit finds a service's capacity, and doesn't creep up from there" {
+  var world = World.new(1)
+  service = Service { workers: each(2, 10, 100), spread: each(Spread.all) }
+  for _ in 0..3 { world.expect_to_settle(service) }
+}
+
+test "the limit follows capacity down and up again" {
+  var world = World.new(1)
+  spread = each(Spread.all)
+  for workers in [100, 10, 100] { world.expect_to_settle(Service { workers, spread }) }
+}
+
+test "a service that gets slower for good, or faster, keeps its concurrency" {
+  var world = World.new(1)
+  spread = each(Spread.all)
+  for work in [10ms, 40ms, 10ms] {
+    world.expect_to_settle(Service { workers: 50, work, spread })
+  }
+}
+
+test "a slowdown that load didn't cause is accepted well above the minimum" {
+  var world = World.new(1)
+  world.expect_to_settle(Service { workers: 100, spread: :uniform })
+  expect world.run(Service { workers: 100, work: 40ms, spread: :uniform }, 10_000).lowest_limit > 10
+}
+
+test "a baseline that was measured under overload is corrected" {
+  var world = World.new(100)
+  world.expect_to_settle(Service { workers: 10, spread: each(Spread.all) }, 30_000)
+}
+
+test "a few very slow requests among quick ones don't collapse the limit" {
+  var world = World.new(1)
+  service = Service { workers: 50, spread: each(Spread.all), slow_percent: 2 }
+  _ = world.run(service, 10_000)
+  report = world.run(service, 20_000)
+  expect report.busy > 0.7 and report.load < 2.0
+}
+
+test "a service that sheds its excess is kept busy, with few failures" {
+  var world = World.new(each(1, 500))
+  service = Service { workers: 50, spread: each(Spread.all), has_queue: false }
+  world.expect_to_settle(service)
+  expect world.run(service, 10_000).failed < 0.03
+}
