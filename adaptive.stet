@@ -61,7 +61,9 @@ type Percent = Int where 0 <= it <= 100
 // What's kept for each class that has a share.
 type Lane { percent: Percent, held: Size = 0 }
 
-pub type Limiter<Class: Key + Copy + Owned> {
+// Keep one in a variable, or make a port from it for tasks or cores to share. Class is your own
+// type.
+pub port type Limiter<Class: Key + Copy + Owned> {
   estimate: Estimate<Class?>,  // The classes that have no share count as one kind, none.
   lanes: Map<Class, Lane>,
   holders: Map<Permit, Class> = Map(),  // The permits that are in flight.

@@ -1,0 +1,57 @@
+// Uses one limiter from several tasks and cores at once.
+
+import adaptive { Bounds, Limiter, Permit, Share }
+import cores
+import sim
+import tasks
+
+type Traffic = checkout | bulk
+
+locked port Gate = Limiter<Traffic>
+
+fn gate() -> Limiter<Traffic> {
+  Limiter.new(Bounds { min: 2, max: 4, initial: 4 }, [Share { class: :checkout, percent: 50 }])
+}
+
+fn ask(class: Traffic) -> Permit? {
+  Gate.acquire(class, Clock.monotonic()) catch _ { none }
+}
+
+test "cores that race for permits leave checkout its share" {
+  simulate(only: [], () => with Gate = gate() {
+    classes: List<Traffic> = [:bulk, :bulk, :bulk, :bulk, :checkout, :checkout]
+    granted = cores.map(classes, class => ask(class) is not none)
+    expect granted[..4].count(it => it) == 2 and granted[4] and granted[5]
+    expect Gate.in_flight() == 4
+  })
+}
+
+test "when cores race to release one permit, one of them does" {
+  simulate(only: [], () => with Gate = gate() {
+    permit = ask(:bulk) else panic("the gate is empty")
+    _ = ask(:bulk)
+    released = cores.map([1, 2, 3], _ => Gate.release(permit, Clock.monotonic(), :failed))
+    expect released.count(it => it) == 1
+    expect Gate.in_flight() == 1 and Gate.limit() == 3
+  })
+}
+
+unique type Held { permit: Permit } cleanup abandon(permit)
+
+fn abandon(permit: Permit) { _ = Gate.release(permit, Clock.monotonic(), :ignored) }
+
+test "a cleanup returns the permit of a request that panics" with Gate = gate() {
+  sim.allow_panics(1)
+  finished = tasks.map([true, false], should_panic => {
+    tasks.isolated(() => {
+      held = Held { permit: Gate.acquire(:bulk, Clock.monotonic()) }
+      _ = tasks.sleep(10ms)
+      if should_panic { panic("a bug in the handler") }
+      Gate.release(held.permit, Clock.monotonic(), :succeeded)
+    }) catch tasks.StopReport(_) {
+      false
+    }
+  })
+
+  expect finished == [false, true] and Gate.in_flight() == 0
+}
