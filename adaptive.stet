@@ -137,6 +137,12 @@ pub fn Limiter.acquire(edit self, class: Class, now: MonotonicTime) -> Permit fa
   claim if succeeds { @is_held(result) and not before.is_held(result) }
   claim if succeeds { @in_flight() == before.in_flight() + 1 } else { identical(self, before) }
 
+  claim if succeeds { @held_by(class) == before.held_by(class) + 1 }
+  claim @limit() == before.limit()
+  claim every permit: Permit {
+    if before.is_held(permit) { @is_held(permit) }
+  }
+
   if @refusal(class) is some(reason) { fail reason }
   permit = Permit { number: @next_number, granted_at: now }
   @next_number += 1
@@ -262,6 +268,11 @@ pub spec fn Limiter.percent_of(self, class: Class) -> Int { @lanes.get(class)?.p
 
 pub spec fn Limiter.has_shares_of(self, other: Limiter<Class>) -> Bool {
   every class: Class { @percent_of(class) == other.percent_of(class) }
+}
+
+// Whether a permit is out of use for good, since its number won't be given out again.
+pub spec fn Limiter.has_retired(self, permit: Permit) -> Bool {
+  permit.number < @next_number and not @is_held(permit)
 }
 
 // How many of the permits in flight were granted to a class.
