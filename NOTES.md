@@ -18,3 +18,14 @@
 6. Lowering the limit revokes no permit.
 7. The limit grows while latency agrees with the baseline, and is cut when latency climbs or
    requests fail.
+
+## Other rules
+- A request that's refused isn't queued, and teaches the limiter nothing.
+- Reservations follow the limit at once, both up and down.
+- A success whose release is timed before its grant frees its permit, and teaches nothing. One that
+  takes no time counts as a microsecond.
+- The successes that were in flight at the start, or at a cut for latency, aren't measured. Nor does a
+  request count toward a round while its baseline is being measured.
+- The limit moves only when a permit is released, so work that hangs needs a timeout of its own.
+- Climbing latency cuts the limit even under light load. A service that has become slower for good is
+  accepted only once the load has fallen, so some requests may be refused on the way.

@@ -1,3 +1,84 @@
 # adaptive
 
-An adaptive concurrency limiter, as a Stet package. SPEC.md says what it's for.
+An adaptive concurrency limiter, as a Stet package. It learns how many requests a service can handle
+at once from their latency and failures, and reserves a share of that limit for each of your request
+classes. It never waits or reads a clock, and needs no grants.
+
+Add it with `stet add PATH_TO_THIS_FOLDER local/adaptive`, and then:
+
+```stet
+import local/adaptive { Bounds, Limiter, Share }
+
+type Traffic = checkout | bulk_export
+
+fn main() {
+  var limiter = Limiter<Traffic>.new(
+    Bounds { min: 10, max: 200 },
+    [Share { class: :checkout, percent: 30 }, Share { class: :bulk_export, percent: 0 }],
+  )
+
+  permit = limiter.acquire(:checkout, Clock.monotonic()) catch refusal {
+    Console.print("try again later: {refusal}")
+    return
+  }
+
+  // Do the work here, and release the permit however it ends.
+  limiter.release(permit, Clock.monotonic(), :succeeded)
+  Console.print("{limiter.reserved_for(:checkout)} of {limiter.limit()} are kept for checkouts")
+}
+```
+
+**In a server, start from [demo/main.stet](demo/main.stet).** It shares a limiter between tasks with
+`shared port Gate = Limiter<Traffic>` (write `locked` for several cores), and uses a cleanup to return
+the permit of a request that fails or panics. Permits never expire, so one that's lost stays in flight.
+
+| Call | What it does |
+|-|-|
+| `Limiter<Class>.new(bounds, shares)` | Makes a limiter, which starts at `bounds.initial`, or else at `bounds.min`. It fails with a `SetupError` if the settings contradict each other. |
+| `acquire(class, now)` | Returns a `Permit`, or fails with `:at_limit` or `:reserved_for_others`. |
+| `release(permit, now, outcome)` | Takes a permit back, or returns false if it wasn't in flight. |
+| `limit()`, `min_limit()`, `max_limit()`, `in_flight()`, `reserved_for(class)`, `is_held(permit)` | Read its state. |
+
+- **Outcomes.** Report `:failed` only for a sign of overload, such as a timeout or a 503, since every
+  failure can cut the limit. Report `:ignored` for a request that was canceled or invalid.
+- **Shares** are whole percentages, rounded down to whole permits, so choose a `min` at which yours
+  come to at least one. A reservation isn't lent out while it's idle. Any class, listed or not, may use
+  the permits that nobody reserved.
+- **List a class that's much slower or quicker than the rest,** even at 0 percent. Each listed class
+  has its own latency baseline, and the unlisted ones share one.
+- **Start low.** The first requests set the baseline. If they overload the service, it takes thousands
+  more to correct that.
+- **Return a permit to the limiter that granted it.** Another ignores it, unless it has granted one
+  with the same serial number and time.
+
+`release` takes constant time, and `acquire` at most one step for each listed class (both amortized).
+
+## How the limit moves
+Successes are judged in rounds of 30, or of as many as are in flight if that's more.
+
+| When | The limiter |
+|-|-|
+| A round's latency is within 1.5 times the baseline, allowing for noise | Adds the limit's square root, at the next success with at least half of the permits in use |
+| It's higher | Cuts the limit in proportion, by up to 60% |
+| A request fails | Cuts the limit by 10%, rounded up, and starts the round again. Requests that were running at that cut don't cut it again |
+| Latency stays high although a cut lowered the load, or the limit is at its minimum | Accepts the new latency, and measures the baselines again |
+| A cut brings latency below the baseline | Measures the baselines again |
+
+A baseline is the mean of 50 requests. After that it follows a long-run average down, but never up.
+
+## What's proved
+- The limit stays within the bounds that you gave.
+- It rises only when a success is released with at least half of the permits in use, counting that one.
+- A class that holds less than its share is admitted exactly when fewer permits are in flight than the
+  limit. Any other is admitted exactly when a permit is free beyond all of the unfilled reservations.
+  So a flood that takes a class beyond its share leaves room for every other class to fill its own.
+- A permit is released at most once, whatever happens in between, and a repeated release changes
+  nothing. Nor does a refused request.
+- A permit stays in flight until it's released, whatever the limit does.
+- No call panics, short of running out of memory or counting 2^63 requests.
+
+The proofs are checked for the class types that this project uses, and not for every type.
+
+**Only tested:** how the limit moves within those rules, including on a simulated service whose capacity
+and speed change; which settings are accepted; the reason that a refusal gives; and use from several
+tasks and cores.
