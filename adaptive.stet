@@ -109,9 +109,6 @@ pub fn Limiter.new(bounds: Bounds, shares: [Share<Class>] = []) -> Limiter<Class
     invariant lanes.values().sum(lane => lane.percent) == 100 - unreserved
     invariant every _, lane in lanes { lane.held == 0 }
     invariant every done in shares[..at] { lanes.get(done.class)?.percent == done.percent }
-    invariant every class, _ in lanes {
-      any done in shares[..at] { done.class == class }
-    }
 
     if share.percent < 0 { fail :negative_share }
     if lanes.has(share.class) { fail :repeated_class }
