@@ -1,0 +1,128 @@
+// Tries the heuristic on a simulated service with a cache, whose latency is very uneven.
+
+import adaptive { Bounds, Limiter, Permit }
+
+type Traffic = lookup | other
+
+// One request in `one_in` misses, at random.
+data Cache { one_in: Int, miss: Duration, hit: Duration = 2ms }
+
+const usual_cache = Cache { one_in: 10, miss: 200ms }
+
+data Running { permit: Permit, number: Int, ends: MonotonicTime }
+
+// Means over time: the fraction of the workers that are busy, and the requests in flight.
+data Report { busy: F64, in_flight: F64 }
+
+type World {
+  limiter: Limiter<Traffic>,
+  draw: Int,
+  now: MonotonicTime = MonotonicTime.distant_past(),
+  queue: Deque<Permit> = Deque(),
+  running: Heap<Running> = Heap(),
+  started: Int = 0,
+  cuts: Int = 0,
+}
+
+fn World.new(seed: Int) -> World {
+  World { limiter: Limiter.new(Bounds { min: 10, max: 500 }), draw: seed }
+}
+
+fn ends_first(a: Running, b: Running) -> Bool { (a.ends, a.number) < (b.ends, b.number) }
+
+fn World.draw_work(edit self, cache: Cache) -> Duration {
+  @draw = @draw * 48271 % 2147483647
+  if @draw % cache.one_in == 0 { cache.miss } else { cache.hit }
+}
+
+fn World.start(edit self, permit: Permit, work: Duration) {
+  @started += 1
+  @running.push(Running { permit, number: @started, ends: @now + work }, ends_first)
+}
+
+// Releases the request that ends first, unless it ends after the deadline.
+fn World.finish_one(edit self, deadline: MonotonicTime) -> Bool {
+  if not (@running.peek() is some(first) and first.ends <= deadline) { return false }
+  done = @running.pop(ends_first) else panic("a request is running")
+  limit = @limiter.limit()
+  @now = done.ends
+  @limiter.release(done.permit, @now, :succeeded)
+  if @limiter.limit() < limit { @cuts += 1 }
+  true
+}
+
+// Requests arrive at a fixed pace, and nothing queues. This returns how many were refused.
+fn World.arrive(edit self, cache: Cache, span: Duration, gap: Duration = 1ms) -> Int {
+  var refused = 0
+  end = @now + span
+  while @now < end {
+    work = @draw_work(cache)
+    permit: Permit? = @limiter.acquire(:lookup, @now) catch _ { none }
+    if permit is some(granted) { @start(granted, work) } else { refused += 1 }
+    next = @now + gap
+    while @finish_one(next) {}
+    @now = next
+  }
+
+  refused
+}
+
+// The callers take every permit that they can, and their requests queue for the workers.
+fn World.saturate(edit self, cache: Cache, workers: Int, span: Duration) -> Report {
+  var busy = 0s, in_flight = 0s
+  end = @now + span
+  while @now < end {
+    loop {
+      @queue.push_back(@limiter.acquire(:lookup, @now) catch _ { break })
+    }
+
+    while @running.size < workers and @queue.pop_front() is some(permit) {
+      @start(permit, @draw_work(cache))
+    }
+
+    (since, working, held) = (@now, min(@running.size, workers), @limiter.in_flight())
+    if not @finish_one(end) { @now = end }
+    busy += (@now - since) * working
+    in_flight += (@now - since) * held
+  }
+
+  seconds = span.float_seconds()
+  Report {
+    busy: busy.float_seconds() / seconds / F64(workers),
+    in_flight: in_flight.float_seconds() / seconds,
+  }
+}
+
+test "a healthy service with a cache has hardly any requests refused" {
+  (cache, too_many) = each(
+    (usual_cache, 1000),
+    (Cache { one_in: 20, miss: 400ms }, 1000),
+    (Cache { one_in: 5, miss: 100ms }, 500),
+  )
+
+  var world = World.new(each(1, 2, 3))
+  _ = world.arrive(cache, 20s)
+  expect world.arrive(cache, 100s) < too_many
+}
+
+test "constant latency is never cut" {
+  var world = World.new(each(1, 2, 3))
+  constant = Cache { one_in: 1, miss: 20ms }
+  _ = world.arrive(constant, 20s)
+  expect world.arrive(constant, 100s) == 0 and world.cuts == 0
+}
+
+test "the workers behind a cache are kept busy, with a short queue" {
+  var world = World.new(each(1, 2, 3))
+  _ = world.saturate(usual_cache, 50, 20s)
+  report = world.saturate(usual_cache, 50, 100s)
+  expect report.busy > 0.8 and report.in_flight < 100.0
+}
+
+test "the limit comes down when a service with a cache loses workers" {
+  var world = World.new(each(1, 2, 3))
+  _ = world.saturate(usual_cache, 50, 60s)
+  _ = world.saturate(usual_cache, 15, 10s)
+  report = world.saturate(usual_cache, 15, 50s)
+  expect report.busy > 0.8 and report.in_flight < 30.0
+}
