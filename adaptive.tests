@@ -211,3 +211,25 @@ test "a release that's timed before its grant frees the permit, and teaches noth
 
   expect limiter.limit() == 1
 }
+
+// Finishes requests one at a time until the limit moves, and returns how many that took.
+fn count_until_move(edit limiter: Limiter<Traffic>, latency_of: fn(Int) -> Duration) -> Int {
+  limit = limiter.limit()
+  var count = 0
+  while limiter.limit() == limit {
+    limiter.release(limiter.acquire(:browse, start), start + latency_of(count), :succeeded)
+    count += 1
+  }
+
+  count
+}
+
+test "latency that hardly varies is learned in 81 requests, and protected within a round" {
+  jitter = each(0ms, 1ms, 5ms)
+  (one_in, slow) = each((1, 17ms), (1, 5s), (10, 1s))
+  var limiter = starting_at(1)
+  expect count_until_move(edit limiter, at => 10ms + jitter * (at % 3 - 1)) == 81
+  expect count_until_move(edit limiter, at => 10ms + jitter * (at % 3 - 1)) == 30
+  expect count_until_move(edit limiter, at => if at % one_in == 0 { slow } else { 10ms }) == 30
+  expect limiter.limit() < 3
+}

@@ -126,3 +126,44 @@ test "the limit comes down when a service with a cache loses workers" {
   report = world.saturate(usual_cache, 15, 50s)
   expect report.busy > 0.8 and report.in_flight < 30.0
 }
+
+// The range that README.md gives: at least one request in 100 misses, however slow a miss is.
+type OneIn = Int where 1 <= it <= 100
+type MissMs = Int where 2 <= it <= 2000
+type Seed = Int where 1 <= it < 2147483647
+type Load = Int where 10 <= it <= 40
+
+// The time between arrivals that keeps `load` requests in flight, on average.
+fn Cache.gap_for(self, load: Int) -> Duration { (@hit + (@miss - @hit) / @one_in) / load }
+
+fn Cache.slowed(self, times: Int) -> Cache {
+  Cache { ..self, miss: @miss * times, hit: @hit * times }
+}
+
+test "unchanging latency is hardly ever refused, and a climb is still cut" (
+  one_in: OneIn,
+  miss_ms: MissMs,
+  load: Load,
+  seed: Seed,
+) {
+  set_time_limit(120s)
+  cache = Cache { one_in, miss: miss_ms * 1ms }
+  gap = cache.gap_for(load)
+  var world = World.new(seed)
+  _ = world.arrive(cache, max(cache.miss * 150, gap * 20_000), gap)
+  expect world.arrive(cache, gap * 100_000, gap) < 1000
+
+  cuts = world.cuts
+  _ = world.arrive(cache.slowed(4), max(cache.miss * 40, gap * 5000), gap)
+  expect world.cuts > cuts
+}
+
+test "the misses that are left when traffic stops aren't mistaken for a climb" {
+  var world = World.new(each(1, 2, 3))
+  gap = usual_cache.gap_for(150)
+  _ = world.arrive(usual_cache, 20s, gap)
+  for _ in 0..10 {
+    _ = world.arrive(usual_cache, 1s, gap: 10ms)
+    expect world.arrive(usual_cache, 1s, gap) == 0
+  }
+}
