@@ -3,13 +3,10 @@
 
 must only panic explicitly
 
-import ./latency { Baseline, Reading, Round }
+import ./latency { Baseline, Reading, Round, unless_slight }
 
 // A failure takes off one part in this many of the limit.
 const backoff_divisor = 10
-
-// Latency agrees with the baseline up to this slowdown.
-const tolerated_slowdown = 1.5
 
 // A cut for latency aims at this slowdown. It's below 1 so that the service's queue empties.
 const target_slowdown = 0.8
@@ -23,6 +20,9 @@ const beaten_slowdown = 0.95
 // Two readings clearly differ if the smaller is at most this fraction of the larger.
 const clear_change = 0.8
 
+// How much of the unevenness outlasts a more even round, which may just have had few slow requests.
+const unevenness_kept = 0.95
+
 // Each Kind of request has its own baseline, so that a change in the mix doesn't look like
 // overload.
 pub type Estimate<Kind: Key + Copy + Owned> {
@@ -34,6 +34,7 @@ pub type Estimate<Kind: Key + Copy + Owned> {
   to_skip: Size? = none,  // Successes to leave unmeasured, or none for all that are in flight.
   may_grow: Bool = false,  // The last round earned a rise, which hasn't been needed yet.
   before_cut: Reading? = none,  // The last reading, if it led to a cut.
+  unevenness: F64 = 0.0,  // Of normal latency, so a reading that leads to a cut doesn't add to it.
 } where 1 <= min_limit <= limit <= max_limit
 
 pub fn Estimate.new(min_limit: Int, max_limit: Int, limit: Int) -> Estimate<Kind> {
@@ -53,9 +54,10 @@ pub fn Estimate.note_success(edit self, kind: Kind, latency: Duration, in_flight
   if @may_grow and in_flight >= @limit - in_flight { @grow() }
 }
 
-// Forgets the successes that were leading up to a rise.
+// Forgets the successes that were leading up to a rise. The next round is brief, since a long one
+// might never fit between failures, and the limit could then only fall.
 pub fn Estimate.note_failure(edit self) {
-  @round = Round.new()
+  @round = Round.brief()
   @may_grow = false
 }
 
@@ -71,22 +73,34 @@ fn Estimate.measure(edit self, kind: Kind, latency: Duration, in_flight: Size) -
   @to_skip = max(to_skip - 1, 0)
   if to_skip > 0 { return none }
 
-  slowdown = try @baselines.get_or_insert(kind, Baseline.new()).observe(latency)
-  @round.add(slowdown, in_flight)
+  slowdown = try @baselines.get_or_insert(kind, Baseline.new()).observe(latency, @unevenness)
+  @round.add(slowdown, in_flight, @suspected_unevenness())
 }
+
+// A cut may have been for slow requests that are normal, but too rare to have been seen before.
+// Only a round that's long enough to hold more of them can tell.
+fn Estimate.suspected_unevenness(self) -> F64 { max(@unevenness, @before_cut?.unevenness else 0.0) }
 
 // Each cut for latency is also an experiment, and the next reading says if the baselines are right.
 fn Estimate.judge(edit self, reading: Reading) {
+  suspected_unevenness = @suspected_unevenness()
   before_cut = @before_cut.take()
   @may_grow = false
 
-  // Taking off the error keeps noise, or one straggler, from passing for a climb.
-  if reading.slowdown - reading.error <= tolerated_slowdown {
-    // If a cut beat the baselines, they were measured with a queue in them.
-    is_too_high = before_cut is not none and reading.slowdown < beaten_slowdown
-    if is_too_high { @baselines.clear() } else { @may_grow = true }
+  if reading.agrees() {
+    @unevenness = max(reading.unevenness, unless_slight(@unevenness * unevenness_kept))
+    if before_cut is not none and @unevenness > 0.0 {
+      // One round is too noisy to say if the baselines are off, and the queue is at its shortest.
+      for _, edit baseline in @baselines { baseline.refine() }
+    } else if before_cut is not none and reading.slowdown < beaten_slowdown {
+      // If a cut beat the baselines, they were measured with a queue in them.
+      @baselines.clear()
+    } else {
+      @may_grow = true
+    }
   } else if @limit == @min_limit or (before_cut is some(before) and was_futile(before, reading)) {
     // Less load won't help, so this is the service's new normal.
+    @unevenness = max(reading.unevenness, suspected_unevenness)
     @baselines.clear()
   } else {
     @cut(reading)

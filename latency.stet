@@ -1,72 +1,142 @@
 // Compares recent latency with a long-run baseline. A slowdown is a latency divided by its
 // baseline, so 1 is normal for quick and slow requests alike.
+//
+// Unevenness is the variance of latency divided by the square of its mean. It's 0 if latency is
+// constant, and about n if one request in n takes nearly all of the time. The number of requests
+// that a trustworthy mean needs grows in proportion to it. The sizes below are for even latency.
 
 must only panic explicitly
 
+// Latency agrees with the baseline up to this slowdown.
+const tolerated_slowdown = 1.5
+
 // How many requests a baseline is first measured over.
-const warm_up_size = 50
+const warm_up_size = 50.0
 
 // About how many requests the long-run average remembers.
-const memory_size = 256
+const memory_size = 256.0
+
+// Both of those are multiplied by this many times the unevenness.
+const baseline_stretch = 3.0
 
 // The fewest requests that a round is judged on.
 const min_round_size = 30
+
+// To show a climb in uneven latency, a round must exceed the tolerance by about this many of its
+// slow requests.
+const climb_evidence = 30.0
+
+// Rounds a slight unevenness down to 0, so that it doesn't slow any measurement.
+pub fn unless_slight(unevenness: F64) -> F64 {
+  if unevenness < 0.5 { 0.0 } else { unevenness }
+}
 
 // The usual latency of one kind of request, in microseconds.
 //
 // After its warm-up, it follows the long-run average down but never up. If it rose with the
 // average, it would come to accept the queue that the limiter is there to prevent.
-pub type Baseline { samples: Size = 0, average: F64 = 0.0, usual: F64 = 0.0 }
+pub type Baseline {
+  samples: F64 = 0.0,
+  average: F64 = 0.0,
+  usual: F64 = F64.infinity(),  // During the warm-up, this is the highest that it may come out.
+  is_warm: Bool = false,
+}
 
 pub fn Baseline.new() -> Baseline { Baseline {} }
 
 // Learns from a latency and returns its slowdown, or none during the warm-up.
-pub fn Baseline.observe(edit self, latency: Duration) -> F64? {
+pub fn Baseline.observe(edit self, latency: Duration, unevenness: F64 = 0.0) -> F64? {
   // A request that's too quick for the clock counts as one tick, so that no baseline is 0.
   micros = F64(max(latency, 1us).micros())
-  if @samples < memory_size { @samples += 1 }
-  @average += (micros - @average) / F64(@samples)
-  if @samples <= warm_up_size {
-    @usual = @average
-    return none
-  }
+  stretch = max(baseline_stretch * unevenness, 1.0)
+  @samples = min(@samples + 1.0, memory_size * stretch)
+  @average += (micros - @average) / @samples
 
-  if @average < @usual { @usual = @average }
-  micros / @usual
+  was_warm = @is_warm
+  if @samples >= warm_up_size * stretch { @is_warm = true }
+  if @is_warm and @average < @usual { @usual = @average }
+  if was_warm { micros / @usual } else { none }
 }
+
+// Repeats the warm-up for a baseline that's roughly right. It can rise only as far as the
+// tolerance, so that an overload which begins meanwhile isn't taken for normal.
+pub fn Baseline.refine(edit self) { self = Baseline { usual: @usual * tolerated_slowdown } }
 
 // What a round of requests showed. `error` is the standard error of the mean `slowdown`, and
 // `load` is the mean number of requests in flight.
-pub data Reading { slowdown: F64, error: F64, load: F64 }
+pub data Reading { slowdown: F64, error: F64, load: F64, unevenness: F64 }
+
+// Whether latency agrees with the baseline.
+pub fn Reading.agrees(self) -> Bool { @excess() <= 0.0 }
+
+// Taking off the error keeps noise, or one straggler, from passing for a climb.
+fn Reading.excess(self) -> F64 { @slowdown - @error - tolerated_slowdown }
 
 // The successes since the last reading. A round has as many as were in flight at once, so that it
-// lasts about as long as one request.
+// lasts about as long as one request. If latency is uneven, it lasts as long as a slow one.
 pub type Round {
+  is_brief: Bool = false,
   size: Int = 0,
-  peak_load: Int = 0,
+  peak_load: Size = 0,
+  deepest_fall: Int = 0,  // The most that the load has been below its peak so far.
   load_sum: F64 = 0.0,
   slowdown_sum: F64 = 0.0,
   square_sum: F64 = 0.0,
+  worst_slowdown: F64 = 0.0,
 }
 
 pub fn Round.new() -> Round { Round {} }
 
+// A round that can agree with the baseline as soon as if latency were even.
+pub fn Round.brief() -> Round { Round { is_brief: true } }
+
 // Adds a success. If that completes the round, this returns its reading and starts another.
-pub fn Round.add(edit self, slowdown: F64, in_flight: Int) -> Reading? {
+pub fn Round.add(edit self, slowdown: F64, in_flight: Size, unevenness: F64 = 0.0) -> Reading? {
   @size += 1
   @peak_load = max(@peak_load, in_flight)
+  @deepest_fall = max(@deepest_fall, @peak_load - in_flight)
   @load_sum += F64(in_flight)
   @slowdown_sum += slowdown
   @square_sum += slowdown * slowdown
-  if @size < max(min_round_size, @peak_load) { return none }
-  replace(edit self, Round.new()).reading()
+  @worst_slowdown = max(@worst_slowdown, slowdown)
+  if @size < @least_size() { return none }
+
+  reading = @reading(unevenness)
+  if not @is_conclusive(reading, unevenness) { return none }
+  self = Round.new()
+  reading
 }
 
-fn Round.reading(self) -> Reading {
+fn Round.least_size(self) -> Int { max(min_round_size, @peak_load) }
+
+// Whether the round has seen enough to rule out luck. With even latency, it always has.
+fn Round.is_conclusive(self, reading: Reading, unevenness: F64) -> Bool {
+  size = F64(@size)
+  if reading.agrees() {
+    return @is_brief or size >= F64(@least_size()) * (1.0 + unevenness)
+  }
+
+  // When the load falls, the requests that are left to finish are the slow ones. They're allowed
+  // for twice over, since the unevenness is only a rough measure of what each one adds.
+  size * reading.excess() > (climb_evidence + 2.0 * F64(@deepest_fall)) * unevenness
+}
+
+fn Round.reading(self, expected_unevenness: F64) -> Reading {
   size = F64(@size)
   slowdown = @slowdown_sum / size
+  whole = variance(size, @slowdown_sum, @square_sum)
 
-  // Rounding can leave the variance of equal numbers just below 0.
-  variance = max(@square_sum / size - slowdown * slowdown, 0.0)
-  Reading { slowdown, error: (variance / (size - 1.0)).sqrt(), load: @load_sum / size }
+  // One straggler doesn't make a service uneven, but it confirms that an uneven one still is. So
+  // the worst request counts only toward the unevenness that was expected.
+  worst = @worst_slowdown
+  rest = variance(size - 1.0, @slowdown_sum - worst, @square_sum - worst * worst)
+  scale = slowdown * slowdown
+  unevenness = unless_slight(max(rest / scale, min(whole / scale, expected_unevenness)))
+  Reading { slowdown, error: (whole / (size - 1.0)).sqrt(), load: @load_sum / size, unevenness }
+}
+
+// Rounding can leave the variance of equal numbers just below 0.
+fn variance(count: F64, sum: F64, square_sum: F64) -> F64 {
+  mean = sum / count
+  max(square_sum / count - mean * mean, 0.0)
 }

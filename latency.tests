@@ -36,3 +36,47 @@ test "one straggler adds as much to a reading's error as to its slowdown" {
   for _ in 0..29 { _ = round.add(1.0, 1) }
   expect round.add(301.0, 1) is some(reading) and reading.slowdown == 11.0 and reading.error == 10.0
 }
+
+test "one straggler isn't unevenness, but one slow request in ten is" {
+  (one_in, least, most) = each((100, 0.0, 0.0), (10, 6.0, 7.5))
+  var round = Round.new()
+  for at in 1..100 {
+    _ = round.add(if at % one_in == 0 { 100.0 } else { 1.0 }, 100)
+  }
+
+  expect round.add(100.0, 100) is some(reading) and least <= reading.unevenness <= most
+}
+
+test "with uneven latency, a round is longer unless it's brief or the climb is steep" {
+  (fresh, slowdown, size) = each(
+    (Round.new(), 1.0, 300),
+    (Round.brief(), 1.0, 30),
+    (Round.new(), 2.0, 541),
+    (Round.brief(), 2.0, 541),
+    (Round.new(), 20.0, 30),
+  )
+
+  var round = copy fresh
+  for _ in 1..size { expect round.add(slowdown, 1, unevenness: 9.0) is none }
+  expect round.add(slowdown, 1, unevenness: 9.0) is not none
+}
+
+test "a baseline for uneven latency is measured over more requests" {
+  var baseline = Baseline.new()
+  for _ in 0..1500 { expect baseline.observe(10ms, unevenness: 10.0) is none }
+  expect baseline.observe(10ms, unevenness: 20.0) == 1.0
+}
+
+test "refining a baseline corrects it, but doesn't accept an overload" {
+  (latency, slowdown) = each((5ms, 1.0), (14ms, 1.0), (60ms, 4.0))
+  var baseline = warmed_up(10ms)
+  baseline.refine()
+  for _ in 0..50 { expect baseline.observe(latency) is none }
+  expect baseline.observe(latency) == slowdown
+}
+
+test "one straggler confirms an unevenness that was expected, and adds nothing to it" {
+  var round = Round.new()
+  for _ in 1..90 { _ = round.add(1.0, 1, unevenness: 2.0) }
+  expect round.add(9000.0, 1, unevenness: 2.0) is some(reading) and reading.unevenness == 2.0
+}

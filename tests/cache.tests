@@ -2,7 +2,7 @@
 
 import adaptive { Bounds, Limiter, Permit }
 
-type Traffic = lookup | other
+type Traffic = lookup
 
 // One request in `one_in` misses, at random.
 data Cache { one_in: Int, miss: Duration, hit: Duration = 2ms }
@@ -22,6 +22,7 @@ type World {
   running: Heap<Running> = Heap(),
   started: Int = 0,
   cuts: Int = 0,
+  failing_one_in: Int? = none,
 }
 
 fn World.new(seed: Int) -> World {
@@ -46,7 +47,8 @@ fn World.finish_one(edit self, deadline: MonotonicTime) -> Bool {
   done = @running.pop(ends_first) else panic("a request is running")
   limit = @limiter.limit()
   @now = done.ends
-  @limiter.release(done.permit, @now, :succeeded)
+  has_failed = @failing_one_in is some(one_in) and done.number % one_in == 0
+  @limiter.release(done.permit, @now, if has_failed { :failed } else { :succeeded })
   if @limiter.limit() < limit { @cuts += 1 }
   true
 }
@@ -158,6 +160,14 @@ test "unchanging latency is hardly ever refused, and a climb is still cut" (
   expect world.cuts > cuts
 }
 
+test "misses that most rounds hold at most one of aren't forgotten" {
+  cache = Cache { one_in: 96, miss: 64ms }
+  gap = cache.gap_for(18)
+  var world = World.new(445554940)
+  _ = world.arrive(cache, cache.miss * 150, gap)
+  expect world.arrive(cache, gap * 100_000, gap) < 100
+}
+
 test "the misses that are left when traffic stops aren't mistaken for a climb" {
   var world = World.new(each(1, 2, 3))
   gap = usual_cache.gap_for(150)
@@ -166,4 +176,30 @@ test "the misses that are left when traffic stops aren't mistaken for a climb" {
     _ = world.arrive(usual_cache, 1s, gap: 10ms)
     expect world.arrive(usual_cache, 1s, gap) == 0
   }
+}
+
+test "a few failures each cut the limit, but don't wear it down" {
+  var world = World.new(each(1, 2, 3))
+  cache = Cache { one_in: 20, miss: 400ms }
+  _ = world.arrive(cache, 30s)
+  cuts = world.cuts
+  world.failing_one_in = 200
+  expect world.arrive(cache, 50s) < 500
+
+  // Of the 250 failures, about one in 20 is a miss, which shares the cut of an earlier one.
+  expect world.cuts - cuts > 225
+}
+
+test "a climb is cut within five seconds, whether it's in the hits, the misses or their rate" {
+  var world = World.new(each(1, 2, 3))
+  _ = world.arrive(usual_cache, 30s)
+  cuts = world.cuts
+  overloaded = each(
+    Cache { one_in: 10, miss: 240ms, hit: 42ms },
+    Cache { one_in: 10, miss: 600ms },
+    Cache { one_in: 3, miss: 200ms },
+  )
+
+  _ = world.arrive(overloaded, 5s)
+  expect world.cuts > cuts
 }
