@@ -18,6 +18,8 @@
 6. Lowering the limit revokes no permit.
 7. The limit grows while latency agrees with the baseline, and is cut when latency climbs or
    requests fail.
+8. Within the range that README.md gives, a healthy service whose latency is uneven but unchanging
+   has hardly any requests refused.
 
 ## Other rules
 - A request that's refused isn't queued, and teaches the limiter nothing.
@@ -26,6 +28,11 @@
   takes no time counts as a microsecond.
 - The successes that were in flight at the start, or at a cut for latency, aren't measured. Nor does a
   request count toward a round while its baseline is being measured.
+- Latency neither cuts nor raises the limit while its baseline is being measured. If latency is uneven,
+  that happens after each cut for latency, so a second overload just then is noticed late.
+- Unevenness is learned for the whole service and not for each class, so one uneven class lengthens
+  the rounds and baselines of all. A single straggler doesn't count as unevenness.
+- The round that a failure starts can raise the limit as soon as if latency were even.
 - The limit moves only when a permit is released, so work that hangs needs a timeout of its own.
 - Climbing latency cuts the limit even under light load. A service that has become slower for good is
   accepted only once the load has fallen, so some requests may be refused on the way.

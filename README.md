@@ -54,7 +54,8 @@ the permit of a request that fails or panics. Permits never expire, so one that'
 `release` takes constant time, and `acquire` at most one step for each listed class (both amortized).
 
 ## How the limit moves
-Successes are judged in rounds of 30, or of as many as are in flight if that's more.
+Successes are judged in rounds of 30, or of as many as are in flight if that's more. These sizes are
+for latency that hardly varies, and they grow if it's [uneven](#uneven-latency).
 
 | When | The limiter |
 |-|-|
@@ -62,9 +63,31 @@ Successes are judged in rounds of 30, or of as many as are in flight if that's m
 | It's higher | Cuts the limit in proportion, by up to 60% |
 | A request fails | Cuts the limit by 10%, rounded up, and starts the round again. Requests that were running at that cut don't cut it again |
 | Latency stays high although a cut lowered the load, or the limit is at its minimum | Accepts the new latency, and measures the baselines again |
-| A cut brings latency below the baseline | Measures the baselines again |
+| A cut brings latency below the baseline, or uneven latency back within 1.5 times it | Measures the baselines again |
 
 A baseline is the mean of 50 requests. After that it follows a long-run average down, but never up.
+
+## Uneven latency
+Latency may vary widely from one request to the next, as it does behind a cache, and there's nothing to
+set for that. The limiter learns how uneven it is, and then takes enough requests to hold about 30 slow
+ones for a round, and 150 for a baseline.
+
+**If at least about one request in 100 is a slow one,** a healthy service has hardly any requests refused
+once it's been learned. That's tested for slow requests that take up to 1,000 times as long as the rest.
+The price is time, and these figures are rough ones from simulations:
+- **Learning takes 20 to 50 times as long as a slow request, and now and then over 100,** with a `min`
+  of 10. That's 4 to 10 seconds for misses of 200 ms, and it's longer with a lower `min`. Meanwhile the
+  limit may fall to `min`, whatever `initial` is, and requests beyond it are refused.
+- **A climb takes longer to confirm.** With one miss in ten, doubled latency is cut after about 2,000
+  requests, and a steeper climb sooner. A failure still cuts the limit at once.
+
+**If slow requests are rarer, and still take much of the total time,** needless refusals return. At one
+in 1,000, a few that come together look like a slowdown, and can hold the limit down for as long as it
+takes to see a few hundred more. Any of these avoids that:
+- Release a miss as `:ignored`, since by then you may know that it was one. The limit then follows the
+  hits and the failures, and won't notice if only the misses get slower.
+- Put the limiter behind the cache, and ask for a permit only on a miss.
+- Raise `min` to a load that you know is safe, since the limit is never cut below it.
 
 ## What's proved
 - The limit stays within the bounds that you gave.
@@ -80,5 +103,5 @@ A baseline is the mean of 50 requests. After that it follows a long-run average 
 The proofs are checked for the class types that this project uses, and not for every type.
 
 **Only tested:** how the limit moves within those rules, including on a simulated service whose capacity
-and speed change; which settings are accepted; the reason that a refusal gives; and use from several
-tasks and cores.
+and speed change; that uneven latency is hardly ever refused, and is still cut when it climbs; which
+settings are accepted; the reason that a refusal gives; and use from several tasks and cores.

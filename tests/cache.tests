@@ -1,6 +1,6 @@
 // Tries the heuristic on a simulated service with a cache, whose latency is very uneven.
 
-import adaptive { Bounds, Limiter, Permit }
+import adaptive { Bounds, Limiter, Outcome, Permit }
 
 type Traffic = lookup
 
@@ -9,7 +9,7 @@ data Cache { one_in: Int, miss: Duration, hit: Duration = 2ms }
 
 const usual_cache = Cache { one_in: 10, miss: 200ms }
 
-data Running { permit: Permit, number: Int, ends: MonotonicTime }
+data Running { permit: Permit, number: Int, work: Duration, ends: MonotonicTime }
 
 // Means over time: the fraction of the workers that are busy, and the requests in flight.
 data Report { busy: F64, in_flight: F64 }
@@ -23,6 +23,7 @@ type World {
   started: Int = 0,
   cuts: Int = 0,
   failing_one_in: Int? = none,
+  ignores_misses: Bool = false,
 }
 
 fn World.new(seed: Int) -> World {
@@ -38,7 +39,7 @@ fn World.draw_work(edit self, cache: Cache) -> Duration {
 
 fn World.start(edit self, permit: Permit, work: Duration) {
   @started += 1
-  @running.push(Running { permit, number: @started, ends: @now + work }, ends_first)
+  @running.push(Running { permit, number: @started, work, ends: @now + work }, ends_first)
 }
 
 // Releases the request that ends first, unless it ends after the deadline.
@@ -48,7 +49,9 @@ fn World.finish_one(edit self, deadline: MonotonicTime) -> Bool {
   limit = @limiter.limit()
   @now = done.ends
   has_failed = @failing_one_in is some(one_in) and done.number % one_in == 0
-  @limiter.release(done.permit, @now, if has_failed { :failed } else { :succeeded })
+  is_ignored = @ignores_misses and done.work > usual_cache.hit
+  outcome: Outcome = if has_failed { :failed } else if is_ignored { :ignored } else { :succeeded }
+  @limiter.release(done.permit, @now, outcome)
   if @limiter.limit() < limit { @cuts += 1 }
   true
 }
@@ -202,4 +205,11 @@ test "a climb is cut within five seconds, whether it's in the hits, the misses o
 
   _ = world.arrive(overloaded, 5s)
   expect world.cuts > cuts
+}
+
+test "misses that are too rare to learn cost nothing if they're released as ignored" {
+  var world = World { ..World.new(each(1, 2, 3)), ignores_misses: true }
+  cache = Cache { one_in: 1000, miss: 20s }
+  _ = world.arrive(cache, 20s)
+  expect world.arrive(cache, 100s) == 0 and world.cuts == 0
 }
