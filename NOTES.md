@@ -1,18 +1,16 @@
 # Notes
 
 ## Open questions about the spec
-- **Which rule wins when reservations no longer fit?** Just after the limit changes, work that was
-  admitted earlier can leave fewer free permits than the classes have reserved. A class within its
-  share is then still admitted, first come first served, and nobody is admitted beyond their share.
-- **Do idle reservations count as unused permits?** They do here. So if idle classes reserve more
-  than half of the limit, the other classes alone can't keep it growing.
-- **Is the permit that's being returned still in use?** It counts as in use when the limiter asks
-  whether most permits sit unused. Otherwise a limit of 1 could never rise.
+None.
 
 ## Rules that must always hold
 1. The limit stays within the bounds that I configured.
-2. The limit never rises while most permits sit unused.
-3. A class within its reserved share is admitted whenever total capacity remains.
+2. The limit never rises while most permits sit unused. Idle reservations count as unused, so if idle
+   classes reserve more than half of the limit, the others alone can't keep it growing. The permit
+   that's being returned counts as in use, or a limit of 1 could never rise.
+3. A class within its reserved share is admitted whenever total capacity remains. Just after the limit
+   changes, the reservations may not all fit. Classes within their share are then admitted first come,
+   first served, and nobody is admitted beyond their share.
 4. No class takes a permit that's reserved for another, and none is granted beyond the limit.
 5. A permit is released at most once, and releasing it again changes nothing.
 6. Lowering the limit revokes no permit.
