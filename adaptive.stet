@@ -134,11 +134,19 @@ pub fn Limiter.acquire(edit self, class: Class, now: MonotonicTime) -> Permit fa
   claim if succeeds { @is_held(result) and not before.is_held(result) }
   claim if succeeds { @in_flight() == before.in_flight() + 1 } else { identical(self, before) }
 
+  claim if succeeds {
+    @class_of(result) == some(class) and result.granted_at == now
+  }
+
   claim if succeeds { @held_by(class) == before.held_by(class) + 1 }
   claim @limit() == before.limit()
-  claim every permit: Permit {
-    if before.is_held(permit) { @is_held(permit) }
+
+  // No other permit is granted, revoked or moved to another class.
+  claim every other: Permit {
+    (succeeds and other == result) or @class_of(other) == before.class_of(other)
   }
+
+  claim every other: Class { other == class or @held_by(other) == before.held_by(other) }
 
   if @refusal(class) is some(reason) { fail reason }
   permit = Permit { number: @next_number, granted_at: now }
@@ -195,9 +203,15 @@ pub fn Limiter.release(
   claim result == (old self).is_held(permit) and not @is_held(permit)
   claim if result { @in_flight() == old @in_flight() - 1 } else { identical(self, old self) }
 
-  // No other permit is revoked.
+  // No other permit is granted, revoked or moved to another class.
   claim every other: Permit {
-    other == permit or @is_held(other) == (old self).is_held(other)
+    other == permit or @class_of(other) == (old self).class_of(other)
+  }
+
+  // The permit's class holds one fewer, and the others hold what they did.
+  claim every class: Class {
+    @held_by(class)
+      == (old self).held_by(class) - if (old self).class_of(permit) == some(class) { 1 } else { 0 }
   }
 
   // A failure cuts the limit, unless its request was already running at the last such cut.
@@ -250,7 +264,11 @@ pub fn Limiter.max_limit(self) -> Int { @estimate.max_limit }
 pub fn Limiter.in_flight(self) -> Int { @holders.size }
 
 // Whether a permit was granted by this limiter and hasn't been released.
-pub fn Limiter.is_held(self, permit: Permit) -> Bool { @holders.has(permit) }
+pub fn Limiter.is_held(self, permit: Permit) -> Bool {
+  claim result == (@class_of(permit) is not none)
+
+  @holders.has(permit)
+}
 
 // How many permits are reserved for a class at the current limit, whether or not it's using them.
 pub fn Limiter.reserved_for(self, class: Class) -> Int {
@@ -271,6 +289,9 @@ pub spec fn Limiter.has_shares_of(self, other: Limiter<Class>) -> Bool {
 pub spec fn Limiter.has_retired(self, permit: Permit) -> Bool {
   permit.number < @next_number and not @is_held(permit)
 }
+
+// The class that a permit was granted to, or none if it isn't in flight.
+pub spec fn Limiter.class_of(self, permit: Permit) -> Class? { @holders.get(permit) }
 
 // How many of the permits in flight were granted to a class.
 pub spec fn Limiter.held_by(self, class: Class) -> Int {
