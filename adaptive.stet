@@ -83,6 +83,19 @@ pub port type Limiter<Class: Key + Copy + Owned> {
 // Makes a limiter. A class that isn't listed has no reservation, but can use the permits that
 // nobody has reserved.
 pub fn Limiter.new(bounds: Bounds, shares: [Share<Class>] = []) -> Limiter<Class> fails SetupError {
+  spec are_bounds_valid = 1 <= bounds.min <= (bounds.initial else bounds.min) <= bounds.max
+  spec is_any_negative = any share in shares { share.percent < 0 }
+  spec is_over_100 = total_percent(shares) > 100
+
+  // Settings are refused only for one of four faults, and the error names one that they have.
+  claim succeeds
+    == (are_bounds_valid and not (is_any_negative or repeats_a_class(shares) or is_over_100))
+
+  claim (fails :bad_bounds) == not are_bounds_valid
+  claim if fails :negative_share { is_any_negative }
+  claim if fails :repeated_class { repeats_a_class(shares) }
+  claim if fails :shares_over_100 { is_over_100 }
+
   claim if succeeds {
     result.min_limit() == bounds.min and result.max_limit() == bounds.max
   }
@@ -109,9 +122,15 @@ pub fn Limiter.new(bounds: Bounds, shares: [Share<Class>] = []) -> Limiter<Class
     invariant lanes.values().sum(lane => lane.percent) == 100 - unreserved
     invariant every _, lane in lanes { lane.held == 0 }
     invariant every done in shares[..at] { lanes.get(done.class)?.percent == done.percent }
+    invariant total_percent(shares[..at]) == 100 - unreserved
+    invariant every class, _ in lanes {
+      any earlier in 0..at { shares[earlier].class == class }
+    }
 
     if share.percent < 0 { fail :negative_share }
     if lanes.has(share.class) { fail :repeated_class }
+    prove shares == shares[..at + 1] + shares[at + 1..]
+    prove total_percent(shares[at + 1..]) >= 0
     if share.percent > unreserved { fail :shares_over_100 }
     lanes[share.class] = Lane { percent: share.percent }
     unreserved -= share.percent
@@ -130,6 +149,11 @@ pub fn Limiter.acquire(edit self, class: Class, now: MonotonicTime) -> Permit fa
     == (has_room
       and (before.held_by(class) < before.reserved_for(class)
         or before.in_flight() + before.owed() < before.limit()))
+
+  // A refusal blames the limit exactly when that's been reached.
+  claim if fails {
+    if has_room { fails :reserved_for_others } else { fails :at_limit }
+  }
 
   claim if succeeds { @is_held(result) and not before.is_held(result) }
   claim if succeeds { @in_flight() == before.in_flight() + 1 } else { identical(self, before) }
@@ -300,6 +324,17 @@ pub spec fn Limiter.held_by(self, class: Class) -> Int {
 
 // How many more permits the classes would need to fill all of their reservations.
 pub spec fn Limiter.owed(self) -> Int { owed_to(@lanes.values(), @limit()) }
+
+// A negative share doesn't make room for the others.
+spec fn total_percent<Class: Key + Copy + Owned>(shares: [Share<Class>]) -> Int {
+  shares.sum(share => max(share.percent, 0))
+}
+
+spec fn repeats_a_class<Class: Key + Copy + Owned>(shares: [Share<Class>]) -> Bool {
+  any later in 0..shares.size {
+    any earlier in 0..later { shares[earlier].class == shares[later].class }
+  }
+}
 
 spec fn owed_to(lanes: [Lane], limit: Int) -> Int {
   claim result >= 0
