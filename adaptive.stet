@@ -87,6 +87,8 @@ pub fn Limiter.new(bounds: Bounds, shares: [Share<Class>] = []) -> Limiter<Class
   spec is_any_negative = any share in shares { share.percent < 0 }
   spec is_over_100 = total_percent(shares) > 100
 
+  claim never panics
+
   // Settings are refused only for one of four faults, and the error names one that they have.
   claim succeeds
     == (are_bounds_valid and not (is_any_negative or repeats_a_class(shares) or is_over_100))
@@ -144,6 +146,8 @@ pub fn Limiter.acquire(edit self, class: Class, now: MonotonicTime) -> Permit fa
   spec before = old self
   spec has_room = before.in_flight() < before.limit()
 
+  claim never panics except [out_of_permit_numbers]
+
   // A class within its share only needs a free permit. Any other needs one that isn't reserved.
   claim succeeds
     == (has_room
@@ -174,11 +178,14 @@ pub fn Limiter.acquire(edit self, class: Class, now: MonotonicTime) -> Permit fa
 
   if @refusal(class) is some(reason) { fail reason }
   permit = Permit { number: @next_number, granted_at: now }
-  @next_number += 1
+  @next_number = @next_number.checked_add(1) else out_of_permit_numbers()
   @holders[permit] = class
   if edit @lanes.get(class) is some(lane) { lane.held += 1 }
   permit
 }
+
+// This has a function of its own, so that `acquire` can claim that it never panics otherwise.
+fn out_of_permit_numbers() -> never { panic("a limiter can't grant more than 2^63 - 1 permits") }
 
 fn Limiter.refusal(self, class: Class) -> Refusal? {
   if @in_flight() >= @limit() { return :at_limit }
@@ -224,6 +231,7 @@ pub fn Limiter.release(
   now: MonotonicTime,
   outcome: Outcome,
 ) -> ignorable Bool {
+  claim never panics
   claim result == (old self).is_held(permit) and not @is_held(permit)
   claim if result { @in_flight() == old @in_flight() - 1 } else { identical(self, old self) }
 

@@ -76,7 +76,7 @@ fn Reading.excess(self) -> F64 { @slowdown - @error - tolerated_slowdown }
 // lasts about as long as one request. If latency is uneven, it lasts as long as a slow one.
 pub type Round {
   is_brief: Bool = false,
-  size: Int = 0,
+  size: F64 = 0.0,  // A float can't overflow, however long the round lasts.
   peak_load: Size = 0,
   deepest_fall: Int = 0,  // The most that the load has been below its peak so far.
   load_sum: F64 = 0.0,
@@ -92,7 +92,7 @@ pub fn Round.brief() -> Round { Round { is_brief: true } }
 
 // Adds a success. If that completes the round, this returns its reading and starts another.
 pub fn Round.add(edit self, slowdown: F64, in_flight: Size, unevenness: F64 = 0.0) -> Reading? {
-  @size += 1
+  @size += 1.0
   @peak_load = max(@peak_load, in_flight)
   @deepest_fall = max(@deepest_fall, @peak_load - in_flight)
   @load_sum += F64(in_flight)
@@ -107,32 +107,30 @@ pub fn Round.add(edit self, slowdown: F64, in_flight: Size, unevenness: F64 = 0.
   reading
 }
 
-fn Round.least_size(self) -> Int { max(min_round_size, @peak_load) }
+fn Round.least_size(self) -> F64 { F64(max(min_round_size, @peak_load)) }
 
 // Whether the round has seen enough to rule out luck. With even latency, it always has.
 fn Round.is_conclusive(self, reading: Reading, unevenness: F64) -> Bool {
-  size = F64(@size)
   if reading.agrees() {
-    return @is_brief or size >= F64(@least_size()) * (1.0 + unevenness)
+    return @is_brief or @size >= @least_size() * (1.0 + unevenness)
   }
 
   // When the load falls, the requests that are left to finish are the slow ones. They're allowed
   // for twice over, since the unevenness is only a rough measure of what each one adds.
-  size * reading.excess() > (climb_evidence + 2.0 * F64(@deepest_fall)) * unevenness
+  @size * reading.excess() > (climb_evidence + 2.0 * F64(@deepest_fall)) * unevenness
 }
 
 fn Round.reading(self, expected_unevenness: F64) -> Reading {
-  size = F64(@size)
-  slowdown = @slowdown_sum / size
-  whole = variance(size, @slowdown_sum, @square_sum)
+  slowdown = @slowdown_sum / @size
+  whole = variance(@size, @slowdown_sum, @square_sum)
 
   // One straggler doesn't make a service uneven, but it confirms that an uneven one still is. So
   // the worst request counts only toward the unevenness that was expected.
   worst = @worst_slowdown
-  rest = variance(size - 1.0, @slowdown_sum - worst, @square_sum - worst * worst)
+  rest = variance(@size - 1.0, @slowdown_sum - worst, @square_sum - worst * worst)
   scale = slowdown * slowdown
   unevenness = unless_slight(max(rest / scale, min(whole / scale, expected_unevenness)))
-  Reading { slowdown, error: (whole / (size - 1.0)).sqrt(), load: @load_sum / size, unevenness }
+  Reading { slowdown, error: (whole / (@size - 1.0)).sqrt(), load: @load_sum / @size, unevenness }
 }
 
 // Rounding can leave the variance of equal numbers just below 0.

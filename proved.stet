@@ -47,6 +47,18 @@ pub fn flood(edit limiter: Limiter<Text>, flooder: Text, count: Size, now: Monot
   granted
 }
 
+// `new`, `acquire` and `release` each say that they never panic. This covers the other calls.
+pub fn read_state<Class: Key + Copy + Owned>(
+  limiter: Limiter<Class>,
+  class: Class,
+  permit: Permit,
+) {
+  claim never panics
+
+  _ = (limiter.limit(), limiter.min_limit(), limiter.max_limit(), limiter.in_flight())
+  _ = (limiter.reserved_for(class), limiter.is_held(permit))
+}
+
 // Whether enough permits are free for a class to fill its reservation.
 spec fn has_room_for(limiter: Limiter<Text>, class: Text) -> Bool {
   limiter.reserved_for(class) - limiter.held_by(class) <= limiter.limit() - limiter.in_flight()
