@@ -71,6 +71,7 @@ pub port type Limiter<Class: Key + Copy + Owned> {
   first_since_backoff: Int = 0,  // Permits numbered below this predate the last cut for a failure.
 }
   claim every permit, _ in @holders { permit.number < @next_number }
+  claim @first_since_backoff <= @next_number
   claim every class, lane in @lanes { lane.held == @holders.values().count(each => each == class) }
   claim @lanes.values().sum(lane => lane.percent) <= 100
   claim 1 <= @min_limit() <= @limit() <= @max_limit()
@@ -78,6 +79,10 @@ pub port type Limiter<Class: Key + Copy + Owned> {
     @min_limit() == old @min_limit()
       and @max_limit() == old @max_limit()
       and @has_shares_of(old self)
+  }
+  // Only a change of the limit can leave a reservation without room.
+  claim every pub method {
+    if (old self).reservations_fit() and @limit() == old @limit() { @reservations_fit() }
   }
 
 // Makes a limiter. A class that isn't listed has no reservation, but can use the permits that
@@ -332,6 +337,24 @@ pub spec fn Limiter.held_by(self, class: Class) -> Int {
 
 // How many more permits the classes would need to fill all of their reservations.
 pub spec fn Limiter.owed(self) -> Int { owed_to(@lanes.values(), @limit()) }
+
+// Whether enough permits are free for all of the classes to fill their reservations at once.
+pub spec fn Limiter.reservations_fit(self) -> Bool { @in_flight() + @owed() <= @limit() }
+
+// Rounding never reserves more permits than the limit has.
+pub proof fn Limiter.reservations_fit_when_idle(self) {
+  require @in_flight() == 0
+  claim @reservations_fit()
+
+  owed_is_within_shares(@lanes.values(), @limit())
+}
+
+proof fn owed_is_within_shares(lanes: [Lane], limit: Int) {
+  require limit >= 0
+  claim 100 * owed_to(lanes, limit) <= limit * lanes.sum(lane => lane.percent)
+
+  if lanes.size > 0 { owed_is_within_shares(lanes[..lanes.size - 1], limit) }
+}
 
 // A negative share doesn't make room for the others.
 spec fn total_percent<Class: Key + Copy + Owned>(shares: [Share<Class>]) -> Int {

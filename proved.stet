@@ -1,14 +1,21 @@
 // Laws about several calls, stated as the harm that mustn't happen. Nothing imports this file.
 
-import ./adaptive { Limiter, Outcome, Permit }
+import ./adaptive { Limiter, Outcome, Permit, Refusal }
 
-pub type Step = acquire(Text, MonotonicTime) | release(Permit, MonotonicTime, Outcome)
+pub type Step<Class> = acquire(Class, MonotonicTime) | release(Permit, MonotonicTime, Outcome)
+
+fn run_step<Class: Key + Copy + Owned>(edit limiter: Limiter<Class>, step: Step<Class>) {
+  match step {
+    :acquire(class, at) => _ = limiter.acquire(class, at) catch _ { return }
+    :release(permit, at, outcome) => limiter.release(permit, at, outcome)
+  }
+}
 
 // Once a permit is released, nothing that happens later lets it be released again.
-pub fn release_twice(
-  edit limiter: Limiter<Text>,
+pub fn release_twice<Class: Key + Copy + Owned>(
+  edit limiter: Limiter<Class>,
   permit: Permit,
-  between: [Step],
+  between: [Step<Class>],
   now: MonotonicTime,
   outcome: Outcome,
 ) -> Bool {
@@ -18,10 +25,7 @@ pub fn release_twice(
   for step in between {
     invariant limiter.has_retired(permit)
 
-    match step {
-      :acquire(class, at) => _ = limiter.acquire(class, at) catch _ { continue }
-      :release(other, at, its_outcome) => limiter.release(other, at, its_outcome)
-    }
+    run_step(edit limiter, step)
   }
 
   limiter.release(permit, now, outcome)
@@ -29,9 +33,14 @@ pub fn release_twice(
 
 // However many requests one class sends, it's never granted a permit beyond its share that another
 // class needs to fill its own. This returns how many it was granted.
-pub fn flood(edit limiter: Limiter<Text>, flooder: Text, count: Size, now: MonotonicTime) -> Int {
+pub fn flood<Class: Key + Copy + Owned>(
+  edit limiter: Limiter<Class>,
+  flooder: Class,
+  count: Size,
+  now: MonotonicTime,
+) -> Int {
   claim if result > 0 and limiter.held_by(flooder) > limiter.reserved_for(flooder) {
-    every class: Text { has_room_for(limiter, class) }
+    every class: Class { has_room_for(limiter, class) }
   }
 
   var granted = 0
@@ -47,6 +56,45 @@ pub fn flood(edit limiter: Limiter<Text>, flooder: Text, count: Size, now: Monot
   granted
 }
 
+// From when nothing is in flight until the limit moves, no calls by anyone can get a class refused
+// within its share. This returns whether the class was admitted.
+pub fn ask_within_share<Class: Key + Copy + Owned>(
+  edit limiter: Limiter<Class>,
+  earlier: [Step<Class>],
+  class: Class,
+  now: MonotonicTime,
+) -> Bool {
+  require limiter.in_flight() == 0
+  claim result
+    or limiter.limit() != old limiter.limit()
+    or limiter.held_by(class) >= limiter.reserved_for(class)
+
+  limit = limiter.limit()
+  proof limiter.reservations_fit_when_idle()
+  for step in earlier {
+    invariant limiter.limit() == limit and limiter.reservations_fit()
+
+    run_step(edit limiter, step)
+    if limiter.limit() != limit { return false }
+  }
+
+  _ = limiter.acquire(class, now) catch _ { return false }
+  true
+}
+
+// Whatever came before, the failure of a request that was just granted cuts the limit.
+pub fn fail_at_once<Class: Key + Copy + Owned>(
+  edit limiter: Limiter<Class>,
+  class: Class,
+  now: MonotonicTime,
+) fails Refusal {
+  claim if succeeds {
+    limiter.limit() < old limiter.limit() or limiter.limit() == limiter.min_limit()
+  }
+
+  limiter.release(limiter.acquire(class, now), now, :failed)
+}
+
 // `new`, `acquire` and `release` each say that they never panic. This covers the other calls.
 pub fn read_state<Class: Key + Copy + Owned>(
   limiter: Limiter<Class>,
@@ -60,6 +108,6 @@ pub fn read_state<Class: Key + Copy + Owned>(
 }
 
 // Whether enough permits are free for a class to fill its reservation.
-spec fn has_room_for(limiter: Limiter<Text>, class: Text) -> Bool {
+spec fn has_room_for<Class: Key + Copy + Owned>(limiter: Limiter<Class>, class: Class) -> Bool {
   limiter.reserved_for(class) - limiter.held_by(class) <= limiter.limit() - limiter.in_flight()
 }
