@@ -233,3 +233,16 @@ test "latency that hardly varies is learned in 81 requests, and protected within
   expect count_until_move(edit limiter, at => if at % one_in == 0 { slow } else { 10ms }) == 30
   expect limiter.limit() < 3
 }
+
+test "a listed class that's none doesn't share the baseline of the unlisted ones" {
+  var limiter =
+    Limiter<Text?>.new(Bounds { min: 1, max: 9, initial: 9 }, [Share { class: none, percent: 0 }])
+  phases: List<(Text?, Duration)> = [("unlisted", 10ms), (none, 5s)]
+  for (class, latency) in phases {
+    for _ in 0..200 {
+      limiter.release(limiter.acquire(class, start), start + latency, :succeeded)
+    }
+  }
+
+  expect limiter.limit() == 9
+}
