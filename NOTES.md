@@ -33,4 +33,5 @@ None.
 - The round that a failure starts can raise the limit as soon as if latency were even.
 - The limit moves only when a permit is released, so work that hangs needs a timeout of its own.
 - Climbing latency cuts the limit even under light load. A service that has become slower for good is
-  accepted only once the load has fallen, so some requests may be refused on the way.
+  accepted only once the load has fallen, after at least two cuts or at the minimum, so some requests
+  may be refused on the way.

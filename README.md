@@ -62,7 +62,7 @@ for latency that hardly varies, and they grow if it's [uneven](#uneven-latency).
 | A round's latency is within 1.5 times the baseline, allowing for noise | Adds the limit's square root, at the next success with at least half of the permits in use |
 | It's higher | Cuts the limit in proportion, by up to 60% |
 | A request fails | Cuts the limit by 10%, rounded up, and starts the round again. Requests that were running at that cut don't cut it again |
-| Latency stays high although a cut lowered the load, or the limit is at its minimum | Accepts the new latency, and measures the baselines again |
+| Latency stays high although a second cut in a row lowered the load, or the limit is at its minimum | Accepts the new latency, and measures the baselines again |
 | A cut brings latency below the baseline, or uneven latency back within 1.5 times it | Measures the baselines again |
 
 A baseline is the mean of 50 requests. After that it follows a long-run average down, but never up.

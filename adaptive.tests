@@ -178,6 +178,21 @@ test "latency that climbs by more than half cuts the limit, and more deeply the 
   expect serve(edit limiter, 100, latency) == limits
 }
 
+test "an overload that begins in the middle of a round isn't accepted as normal" {
+  var limiter = starting_at(100)
+  _ = serve(edit limiter, 250 + 60, 10ms)
+
+  // With 10 workers left, each permit adds 1 ms. The first round averages only 46 ms.
+  expect serve(edit limiter, 40, 100ms) == [100, 40]
+  expect serve(edit limiter, 80, 40ms) == [40, 16]
+}
+
+test "a service that stays slower is accepted after two cuts" {
+  var limiter = starting_at(100)
+  _ = serve(edit limiter, 250, 10ms)
+  expect serve(edit limiter, 450, 40ms) == [100, 40, 16, 20, 24, 28]
+}
+
 test "one straggler doesn't cut the limit" {
   var limiter = starting_at(100)
   _ = serve(edit limiter, 250, 10ms)

@@ -34,6 +34,7 @@ pub type Estimate<Kind: Key + Copy + Owned> {
   to_skip: Size? = none,  // Successes to leave unmeasured, or none for all that are in flight.
   may_grow: Bool = false,  // The last round earned a rise, which hasn't been needed yet.
   before_cut: Reading? = none,  // The last reading, if it led to a cut.
+  is_repeat_cut: Bool = false,  // That cut came straight after another.
   unevenness: F64 = 0.0,  // Of normal latency, so a reading that leads to a cut doesn't add to it.
 } where 1 <= min_limit <= limit <= max_limit
 
@@ -87,6 +88,10 @@ fn Estimate.judge(edit self, reading: Reading) {
   before_cut = @before_cut.take()
   @may_grow = false
 
+  // The round before a first cut may be partly from before the climb. It then reads too low, and a
+  // cut that worked would look futile.
+  is_futile = @is_repeat_cut and before_cut is some(before) and was_futile(before, reading)
+
   if reading.agrees() {
     @unevenness = max(reading.unevenness, unless_slight(@unevenness * unevenness_kept))
     if before_cut is not none and @unevenness > 0.0 {
@@ -98,12 +103,13 @@ fn Estimate.judge(edit self, reading: Reading) {
     } else {
       @may_grow = true
     }
-  } else if @limit == @min_limit or (before_cut is some(before) and was_futile(before, reading)) {
+  } else if @limit == @min_limit or is_futile {
     // Less load won't help, so this is the service's new normal.
     @unevenness = max(reading.unevenness, suspected_unevenness)
     @baselines.clear()
   } else {
     @cut(reading)
+    @is_repeat_cut = before_cut is not none
   }
 }
 
