@@ -52,8 +52,10 @@ pub fn Baseline.observe(edit self, latency: Duration, unevenness: F64 = 0.0) -> 
   @samples = min(@samples + 1.0, memory_size * stretch)
   @average += (micros - @average) / @samples
 
+  // Once a warm-up is sure to come out at its highest, going on would only hide an overload.
   was_warm = @is_warm
-  if @samples >= warm_up_size * stretch { @is_warm = true }
+  needed = warm_up_size * stretch
+  if @samples >= needed or @samples * @average >= needed * @usual { @is_warm = true }
   if @is_warm and @average < @usual { @usual = @average }
   if was_warm { micros / @usual } else { none }
 }

@@ -68,10 +68,11 @@ test "a baseline for uneven latency is measured over more requests" {
 }
 
 test "refining a baseline corrects it, but doesn't accept an overload" {
-  (latency, slowdown) = each((5ms, 1.0), (14ms, 1.0), (60ms, 4.0))
+  // An overload ends the warm-up once it has taken as long as 50 requests of 15 ms.
+  (latency, warm_up, slowdown) = each((5ms, 50, 1.0), (14ms, 50, 1.0), (60ms, 13, 4.0))
   var baseline = warmed_up(10ms)
   baseline.refine()
-  for _ in 0..50 { expect baseline.observe(latency) is none }
+  for _ in 0..warm_up { expect baseline.observe(latency) is none }
   expect baseline.observe(latency) == slowdown
 }
 

@@ -26,8 +26,8 @@ type World {
   ignores_misses: Bool = false,
 }
 
-fn World.new(seed: Int) -> World {
-  World { limiter: Limiter.new(Bounds { min: 10, max: 500 }), draw: seed }
+fn World.new(seed: Int, min_limit: Int = 10) -> World {
+  World { limiter: Limiter.new(Bounds { min: min_limit, max: 500 }), draw: seed }
 }
 
 fn ends_first(a: Running, b: Running) -> Bool { (a.ends, a.number) < (b.ends, b.number) }
@@ -161,6 +161,61 @@ test "unchanging latency is hardly ever refused, and a climb is still cut" (
   cuts = world.cuts
   _ = world.arrive(cache.slowed(4), max(cache.miss * 40, gap * 5000), gap)
   expect world.cuts > cuts
+}
+
+// Runs 50 workers until the limiter has found them, and then for `delay` more.
+fn World.with_50_workers(seed: Int, delay: Duration) -> World {
+  var world = World.new(seed, min_limit: 2)
+  deadline = world.now + 2m
+  while world.saturate(usual_cache, 50, 5s).busy < 0.8 { expect world.now < deadline }
+  _ = world.saturate(usual_cache, 50, delay)
+  world
+}
+
+// Leaves 5 workers. The limit has to be down to 20 within 3 seconds.
+fn World.expect_to_meet_overload(edit self) {
+  deadline = @now + 3s
+  while @limiter.limit() > 20 {
+    expect @now < deadline
+    _ = @saturate(usual_cache, 5, 10ms)
+  }
+}
+
+// Noise can make a cut look futile, and some of the queue is then taken for normal for a while.
+fn World.expect_to_settle_on_5(edit self) {
+  expect @saturate(usual_cache, 5, 30s).in_flight < 30.0
+  _ = @saturate(usual_cache, 5, 60s)
+
+  // Workers idle for up to 15 seconds after a cut, so it takes several cuts to get a fair mean.
+  report = @saturate(usual_cache, 5, 100s)
+  expect report.busy > 0.7 and report.in_flight < 15.0
+}
+
+type DelayMs = Int where 1 <= it <= 3000
+
+test "a tenfold loss of workers is met within three seconds" (seed: Seed, delay_ms: DelayMs) {
+  set_time_limit(120s)
+  var world = World.with_50_workers(seed, delay_ms * 1ms)
+  world.expect_to_meet_overload()
+  world.expect_to_settle_on_5()
+}
+
+test "a queue that noise let into the baseline is worked off" {
+  var world = World.with_50_workers(610829911, 1501ms)
+  world.expect_to_meet_overload()
+  world.expect_to_settle_on_5()
+}
+
+test "an overload is met at any moment between one cut and the next, and stays met" {
+  set_time_limit(120s)
+  var world = World.with_50_workers(each(1, 2, 3), 1ms)
+  for _ in 0..100 {
+    var overloaded = copy world
+    overloaded.expect_to_meet_overload()
+    report = overloaded.saturate(usual_cache, 5, 30s)
+    expect report.busy > 0.7 and report.in_flight < 20.0
+    _ = world.saturate(usual_cache, 50, 30ms)
+  }
 }
 
 test "misses that most rounds hold at most one of aren't forgotten" {
