@@ -1,8 +1,8 @@
 // Tries the heuristic on a simulated service with a cache, whose latency is very uneven.
 
-import adaptive { Bounds, Limiter, Outcome, Permit }
+import adaptive { Bounds, Limiter, Outcome, Permit, Share }
 
-type Traffic = lookup
+type Traffic = lookup | search | idle
 
 // One request in `one_in` misses, at random.
 data Cache { one_in: Int, miss: Duration, hit: Duration = 2ms }
@@ -26,8 +26,8 @@ type World {
   ignores_misses: Bool = false,
 }
 
-fn World.new(seed: Int, min_limit: Int = 10) -> World {
-  World { limiter: Limiter.new(Bounds { min: min_limit, max: 500 }), draw: seed }
+fn World.new(seed: Int, min_limit: Int = 10, shares: [Share<Traffic>] = []) -> World {
+  World { limiter: Limiter.new(Bounds { min: min_limit, max: 500 }, shares), draw: seed }
 }
 
 fn ends_first(a: Running, b: Running) -> Bool { (a.ends, a.number) < (b.ends, b.number) }
@@ -56,17 +56,23 @@ fn World.finish_one(edit self, deadline: MonotonicTime) -> Bool {
   true
 }
 
+// Sends one request, and lets `gap` pass. This returns whether the request was admitted.
+fn World.offer(edit self, class: Traffic, cache: Cache, gap: Duration) -> Bool {
+  work = @draw_work(cache)
+  permit: Permit? = @limiter.acquire(class, @now) catch _ { none }
+  if permit is some(granted) { @start(granted, work) }
+  next = @now + gap
+  while @finish_one(next) {}
+  @now = next
+  permit is not none
+}
+
 // Requests arrive at a fixed pace, and nothing queues. This returns how many were refused.
 fn World.arrive(edit self, cache: Cache, span: Duration, gap: Duration = 1ms) -> Int {
   var refused = 0
   end = @now + span
   while @now < end {
-    work = @draw_work(cache)
-    permit: Permit? = @limiter.acquire(:lookup, @now) catch _ { none }
-    if permit is some(granted) { @start(granted, work) } else { refused += 1 }
-    next = @now + gap
-    while @finish_one(next) {}
-    @now = next
+    if not @offer(:lookup, cache, gap) { refused += 1 }
   }
 
   refused
@@ -161,6 +167,85 @@ test "unchanging latency is hardly ever refused, and a climb is still cut" (
   cuts = world.cuts
   _ = world.arrive(cache.slowed(4), max(cache.miss * 40, gap * 5000), gap)
   expect world.cuts > cuts
+}
+
+test "the time that learning takes is in inverse proportion to a low minimum" {
+  set_time_limit(120s)
+  min_limit = each(1, 2, 5)
+  (cache, misses) = each((usual_cache, 800), (Cache { one_in: 100, miss: 2s }, 400))
+  gap = cache.gap_for(20)
+  var world = World.new(each(1, 2, 3), min_limit)
+  _ = world.arrive(cache, cache.miss * misses / min_limit, gap)
+  expect world.arrive(cache, gap * 100_000, gap) < 100
+}
+
+type LowMin = Int where 1 <= it <= 10
+
+// How many misses each permit may have to serve before a service has been learned.
+fn misses_to_learn(min_limit: Int) -> Int { 150 + 1000 / min_limit }
+
+test "unchanging latency is learned from any minimum" (
+  one_in: OneIn,
+  miss_ms: MissMs,
+  min_limit: LowMin,
+  seed: Seed,
+) {
+  set_time_limit(120s)
+  cache = Cache { one_in, miss: miss_ms * 1ms }
+  gap = cache.gap_for(20)
+  var world = World.new(seed, min_limit)
+  _ = world.arrive(cache, cache.miss * misses_to_learn(min_limit), gap)
+  expect world.arrive(cache, gap * 100_000, gap) < 1000
+}
+
+// Lookups and searches arrive in turn. This returns how many of both were refused.
+fn World.arrive_in_pairs(
+  edit self,
+  lookups: Cache,
+  searches: Cache,
+  count: Int,
+  gap: Duration,
+) -> Int {
+  var refused = 0
+  for _ in 0..count {
+    if not @offer(:lookup, lookups, gap) { refused += 1 }
+    if not @offer(:search, searches, gap) { refused += 1 }
+  }
+
+  refused
+}
+
+// Each class is half of the traffic, so one miss in 50 is one request in 100.
+type OneInHalf = Int where 1 <= it <= 50
+type Quarter = Int where 0 <= it <= 25
+
+test "classes with shares and caches of their own are hardly ever refused" (
+  lookup: (OneInHalf, MissMs, Quarter),
+  search: (OneInHalf, MissMs, Quarter?),
+  min_limit: LowMin,
+  seed: Seed,
+) {
+  set_time_limit(120s)
+  lookups = Cache { one_in: lookup.0, miss: lookup.1 * 1ms }
+  searches = Cache { one_in: search.0, miss: search.1 * 1ms }
+  var shares: List<Share<Traffic>> = [Share { class: :lookup, percent: lookup.2 }]
+  if search.2 is some(percent) { shares.push(Share { class: :search, percent }) }
+
+  gap = (lookups.gap_for(20) + searches.gap_for(20)) / 2
+  var world = World.new(seed, min_limit, shares)
+
+  // A slower class holds permits too, so what counts is how often the rarest miss is seen.
+  pairs = 20 * max(lookups.one_in, searches.one_in) * misses_to_learn(min_limit)
+  _ = world.arrive_in_pairs(lookups, searches, pairs, gap)
+  expect world.arrive_in_pairs(lookups, searches, 50_000, gap) < 1000
+}
+
+test "an idle class holds the limit down only if it reserves more than half" {
+  (percent, is_held_down) = each((30, false), (50, false), (60, true))
+  var world = World.new(each(1, 2, 3), shares: [Share { class: :idle, percent }])
+  _ = world.arrive(usual_cache, 30s)
+  refused = world.arrive(usual_cache, 30s)
+  expect if is_held_down { world.limiter.limit() <= 10 } else { refused < 300 }
 }
 
 // Runs 50 workers until the limiter has found them, and then for `delay` more.
