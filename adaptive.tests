@@ -206,6 +206,17 @@ test "a listed class that's always slow isn't mistaken for overload" {
   expect serve(edit limiter, 500, 5s, class: :bulk) == [100]
 }
 
+test "unlisted classes share one baseline, so one that's new isn't learned from nothing" {
+  var limiter = starting_at(100)
+  _ = serve(edit limiter, 250, 10ms)
+  expect serve(edit limiter, 100, 5s, class: :bulk) == [100, 40]
+}
+
+test "successes that take no time still grow the limit" {
+  var limiter = starting_at(1)
+  expect serve(edit limiter, 81, 0s) == [1, 2]
+}
+
 test "the limit doesn't grow between failures that keep coming" {
   var limiter = starting_at(20)
   _ = serve(edit limiter, 70, 10ms)

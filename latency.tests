@@ -81,3 +81,18 @@ test "one straggler confirms an unevenness that was expected, and adds nothing t
   for _ in 1..90 { _ = round.add(1.0, 1, unevenness: 2.0) }
   expect round.add(9000.0, 1, unevenness: 2.0) is some(reading) and reading.unevenness == 2.0
 }
+
+test "a baseline for uneven latency doesn't follow a lucky stretch far" {
+  var baseline = Baseline.new()
+  for _ in 0..10_000 { _ = baseline.observe(10ms, unevenness: 10.0) }
+  for _ in 0..300 { _ = baseline.observe(1ms, unevenness: 10.0) }
+  expect baseline.observe(10ms, unevenness: 10.0) is some(slowdown) and slowdown < 1.05
+}
+
+test "a fall in load takes more evidence to pass for a climb in uneven latency" {
+  // The load falls by 15, which doubles the 540 requests that it would otherwise take.
+  var round = Round.new()
+  expect round.add(2.0, 16, unevenness: 9.0) is none
+  for _ in 1..1080 { expect round.add(2.0, 1, unevenness: 9.0) is none }
+  expect round.add(2.0, 1, unevenness: 9.0) is not none
+}

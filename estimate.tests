@@ -1,0 +1,49 @@
+fn reading(slowdown: F64, load: F64 = 10.0, unevenness: F64 = 0.0) -> Reading {
+  Reading { slowdown, error: 0.0, load, unevenness }
+}
+
+fn starting_at(limit: Int) -> Estimate<Int> { Estimate.new(1, 1000, limit) }
+
+test "a cut is futile only if the load fell, and latency neither followed it nor climbed" {
+  before = reading(4.0, load: 100.0)
+  expect was_futile(before, reading(each(2.1, 4.0, 4.9), load: 25.0))
+  expect was_futile(before, reading(4.0, load: 80.0))
+  expect not was_futile(before, reading(4.0, load: 81.0))
+  expect not was_futile(before, reading(1.9, load: 25.0))
+  expect not was_futile(before, reading(5.1, load: 25.0))
+}
+
+test "each climb is cut twice before it's accepted" {
+  var estimate = starting_at(1000)
+  for limits in [[400, 160, 160], [64, 26, 26]] {
+    for limit in limits {
+      estimate.judge(reading(4.0, load: F64(estimate.limit)))
+      expect estimate.limit == limit
+    }
+  }
+}
+
+type Setback = nothing | failure | climb
+
+test "a rise that's waiting for a busy moment is lost to a failure or a climb" {
+  (setback, limit) = each((Setback.nothing, 110), (Setback.failure, 100), (Setback.climb, 40))
+  var estimate = starting_at(100)
+  estimate.judge(reading(1.0))
+  match setback {
+    :nothing => {}
+    :failure => estimate.note_failure()
+    :climb => estimate.judge(reading(4.0))
+  }
+
+  estimate.note_success(0, 10ms, in_flight: 100)
+  expect estimate.limit == limit
+}
+
+test "unevenness outlasts a few even rounds, and is forgotten after many" {
+  var estimate = starting_at(100)
+  estimate.judge(reading(1.0, unevenness: 10.0))
+  for _ in 0..5 { estimate.judge(reading(1.0)) }
+  expect estimate.unevenness > 7.0
+  for _ in 0..60 { estimate.judge(reading(1.0)) }
+  expect estimate.unevenness == 0.0
+}
