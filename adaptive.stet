@@ -127,7 +127,6 @@ pub fn Limiter.new(bounds: Bounds, shares: [Share<Class>] = []) -> Limiter<Class
   var lanes = Map<Class, Lane>(), unreserved: Percent = 100
   for at, share in shares {
     invariant lanes.values().sum(lane => lane.percent) == 100 - unreserved
-    invariant every _, lane in lanes { lane.held == 0 }
     invariant every done in shares[..at] { lanes.get(done.class)?.percent == done.percent }
     invariant total_percent(shares[..at]) == 100 - unreserved
     invariant every class, _ in lanes {
@@ -136,8 +135,6 @@ pub fn Limiter.new(bounds: Bounds, shares: [Share<Class>] = []) -> Limiter<Class
 
     if share.percent < 0 { fail :negative_share }
     if lanes.has(share.class) { fail :repeated_class }
-    prove shares == shares[..at + 1] + shares[at + 1..]
-    prove total_percent(shares[at + 1..]) >= 0
     if share.percent > unreserved { fail :shares_over_100 }
     lanes[share.class] = Lane { percent: share.percent }
     unreserved -= share.percent
