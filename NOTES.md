@@ -27,8 +27,7 @@ None.
 - The successes that were in flight at the start, or at a cut for latency, aren't measured. Nor does a
   request count toward a round while its baseline is being measured.
 - Latency neither cuts nor raises the limit while its baseline is being measured. If latency is uneven,
-  that happens after each cut for latency. An overload just then ends the measurement early, but one
-  that begins while a baseline is measured from nothing becomes part of it.
+  that happens after each cut for latency. An overload just then ends the measurement early.
 - Unevenness is learned for the whole service and not for each class, so one uneven class lengthens
   the rounds and baselines of all. A single straggler doesn't count as unevenness.
 - The round that a failure starts can raise the limit as soon as if latency were even.

@@ -43,7 +43,8 @@ the permit of a request that fails or panics. Permits never expire, so one that'
   failure can cut the limit. Report `:ignored` for a request that was canceled or invalid.
 - **Shares** are whole percentages, rounded down to whole permits, so choose a `min` at which yours
   come to at least one. A reservation isn't lent out while it's idle. Any class, listed or not, may use
-  the permits that nobody reserved.
+  the permits that nobody reserved. If idle classes reserve more than half, the limit stops growing, and
+  the others may be refused however healthy the service is.
 - **List a class that's much slower or quicker than the rest,** even at 0 percent. Each listed class
   has its own latency baseline, and the unlisted ones share one.
 - **Start low.** The first requests set the baseline. If they overload the service, it takes thousands
@@ -74,13 +75,43 @@ ones for a round, and 150 for a baseline.
 
 **If at least about one request in 100 is a slow one,** a healthy service has hardly any requests refused
 once it's been learned. That's tested for slow requests that take up to 1,000 times as long as the rest.
-The price is time, and these figures are rough ones from simulations:
-- **Learning takes 20 to 50 times as long as a slow request, and now and then over 100,** with a `min`
-  of 10. That's 4 to 10 seconds for misses of 200 ms, and it's longer with a lower `min`. Meanwhile the
-  limit may fall to `min`, whatever `initial` is, and requests beyond it are refused.
-- **A climb takes longer to confirm.** With one miss in ten, doubled latency is cut after about 2,000
-  requests, and a steeper climb sooner. A failure still cuts the limit at once.
+The price is time: learning is slow with a low `min`, and an overload can be met late. The figures below
+are rough ones from simulations.
 
+### Learning
+While the limiter learns, the limit may fall to `min`, whatever `initial` is, and requests beyond it are
+refused. It has to see a few hundred slow requests through those few permits, so **give an uneven service
+a `min` of about 10 if it can bear that.** In multiples of a slow request's time, learning takes:
+
+| `min` | Usually | One run in ten, up to | The worst of 2,000 runs |
+|-|-|-|-|
+| 10 | 20 | 50 | 105 |
+| 5 | 35 | 75 | 245 |
+| 2 | 60 | 150 | 385 |
+| 1 | 80 | 300 | 720 |
+
+So with misses of 2 seconds, a `min` of 10 usually costs 40 seconds. A `min` of 1 can refuse nine requests
+in ten for ten minutes, and now and then for longer. A slower class that holds the permits meanwhile
+lengthens that, and accepting a service that's become slower for good can take as long again.
+
+### Meeting an overload
+A failure cuts the limit at once, but a climb in latency has to be confirmed. With one miss in ten,
+doubled latency is cut after about 2,000 requests. With those misses taking 200 ms, and callers who take
+every permit:
+
+| The service's workers fall | The limit is down to 20 |
+|-|-|
+| From 50 to 5 | Usually in 0.6 s, and within 2.3 s in all of 10,000 runs |
+| From 100 to 5 | Usually in 1 s, but one run in 20 takes 5 to 40 s |
+| From 200 to 5 | Usually in 2 s, but one run in 5 takes 5 to 60 s |
+
+These times grow with a slow request's. The late runs are those where noise makes a cut look futile, so
+that some of the queue is taken for normal. That happens from 50 workers too, where about one run in 15
+keeps 12 to 22 requests in flight for the next half minute. An overload that begins while a baseline is
+measured from nothing is also taken for normal at first. **If a late cut would hurt, give requests a
+timeout, and release those that reach it as `:failed`.**
+
+### Rarer slow requests
 **If slow requests are rarer, and still take much of the total time,** needless refusals return. At one
 in 1,000, a few that come together look like a slowdown, and can hold the limit down for as long as it
 takes to see a few hundred more. Any of these avoids that:
@@ -90,18 +121,34 @@ takes to see a few hundred more. Any of these avoids that:
 - Raise `min` to a load that you know is safe, since the limit is never cut below it.
 
 ## What's proved
+- `new` refuses its settings exactly when the bounds aren't `1 <= min <= initial <= max`, a share is
+  negative, a class is listed twice, or the shares come to more than 100. Its error names a fault that
+  they have.
 - The limit stays within the bounds that you gave.
 - It rises only when a success is released with at least half of the permits in use, counting that one.
+- A failure of the request that was just granted cuts it, unless it's at `min`.
 - A class that holds less than its share is admitted exactly when fewer permits are in flight than the
   limit. Any other is admitted exactly when a permit is free beyond all of the unfilled reservations.
   So a flood that takes a class beyond its share leaves room for every other class to fill its own.
+- From when nothing is in flight until the limit moves, no class is refused within its share.
+- A refusal is `:at_limit` if the limit has been reached, and otherwise `:reserved_for_others`.
+- A permit stays in flight, and counts toward the class that asked for it, until it's released, whatever
+  the limit does. That class then holds one fewer, and the others hold what they did.
 - A permit is released at most once, whatever happens in between, and a repeated release changes
   nothing. Nor does a refused request.
-- A permit stays in flight until it's released, whatever the limit does.
-- No call panics, short of running out of memory or counting 2^63 requests.
+- None of the limiter's calls panics, except `acquire` after it has granted 2^63 - 1 permits.
 
-The proofs are checked for the class types that this project uses, and not for every type.
+**These hold for your class type too.** `stet prove` checks them for the types that this project uses, and
+test/any_class.sh has them proved for a type of which nothing is known. To have your own release prove one
+again, put a claim on your function that calls the limiter, as test/importer.sh does.
+
+**Where the proofs stop.** They don't cover running out of memory, or out of stack while comparing a class
+whose type contains itself. They're about one call at a time, and rely on a shared port to keep calls
+apart. They don't say that latency ever moves the limit, or how far a failure does. That permit numbers
+haven't run out is checked at run time.
 
 **Only tested:** how the limit moves within those rules, including on a simulated service whose capacity
-and speed change; that uneven latency is hardly ever refused, and is still cut when it climbs; which
-settings are accepted; the reason that a refusal gives; and use from several tasks and cores.
+and speed change; that uneven latency is hardly ever refused, with a `min` from 1 to 10 and with two
+classes that have shares; that learning ends within 150 + 1,000 / `min` times a slow request, for one
+class; that a climb in it is still cut, and a fall from 50 workers to 5 is met within 3 seconds; and use
+from several tasks and cores. The other times and rates above were measured once, and no test holds them.
