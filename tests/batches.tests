@@ -1,0 +1,50 @@
+// Tries the heuristic on a healthy service whose caller works in batches, as a crawler or an export
+// does. The requests of a batch start together, so they finish in order from quickest to slowest.
+
+import adaptive { Bounds, Limiter, Permit }
+import random
+
+// One request in `one_in` takes `miss`, and the others 5 ms. If it's spread, those are the means of
+// exponential times.
+data Service { one_in: Int = 1, miss: Duration = 5ms, is_spread: Bool = false }
+
+type World {
+  limiter: Limiter<Int>,
+  rng: random.Rng,
+  now: MonotonicTime = MonotonicTime.distant_past(),
+}
+
+fn World.new(seed: Int, min_limit: Int) -> World {
+  World { limiter: Limiter.new(Bounds { min: min_limit, max: 2000 }), rng: random.new(seed) }
+}
+
+fn World.draw_work(edit self, service: Service) -> Duration {
+  mean = if @rng.below(service.one_in) == 0 { service.miss } else { 5ms }
+  factor = if service.is_spread { -(1.0 - @rng.float()).ln() } else { 1.0 }
+  Duration.from_float_seconds(mean.float_seconds() * factor) else panic("the work is finite")
+}
+
+// Sends a batch, waits for all of it, and returns how many of its requests were refused.
+fn World.send(edit self, service: Service, size: Int) -> Int {
+  var running = List<(Permit, Duration)>()
+  while running.size < size {
+    permit = @limiter.acquire(0, @now) catch _ { break }
+    running.push((permit, @draw_work(service)))
+  }
+
+  running.sort_by_int(((_, work)) => work.micros())
+  start = @now
+  for (permit, work) in running {
+    @now = start + work
+    @limiter.release(permit, @now, :succeeded)
+  }
+
+  size - running.size
+}
+
+test "a healthy service admits whole batches of 1,000" {
+  service = each(Service { one_in: 2, miss: 15ms }, Service { is_spread: true })
+  var world = World.new(each(1, 2, 3), min_limit: each(10, 200))
+  for _ in 0..400 { _ = world.send(service, 1000) }
+  for _ in 0..200 { expect world.send(service, 1000) == 0 }
+}
