@@ -48,3 +48,37 @@ test "a healthy service admits whole batches of 1,000" {
   for _ in 0..400 { _ = world.send(service, 1000) }
   for _ in 0..200 { expect world.send(service, 1000) == 0 }
 }
+
+type OneIn = Int where 1 <= it <= 10
+type MissMs = Int where 5 <= it <= 500
+type BatchSize = Int where 10 <= it <= 600
+type MinPercent = Int where 1 <= it <= 100
+
+test "a healthy service has hardly any requests refused, however they're batched" (
+  shape: (OneIn, MissMs, Bool),
+  largest: BatchSize,
+  is_ragged: Bool,
+  min_percent: MinPercent,
+  seed: u32,
+) {
+  set_time_limit(120s)
+  service = Service { one_in: shape.0, miss: shape.1 * 1ms, is_spread: shape.2 }
+  var world = World.new(seed, min_limit: max(largest * min_percent / 100, 10))
+
+  // The limit grows by its square root each round, and uneven latency makes the rounds longer.
+  var batches = 0
+  while world.limiter.limit() < 2 * largest {
+    expect batches < 5000
+    _ = world.send(service, largest)
+    batches += 1
+  }
+
+  var sent = 0, refused = 0
+  while sent < 100_000 {
+    size = if is_ragged { world.rng.between(1, largest) } else { largest }
+    refused += world.send(service, size)
+    sent += size
+  }
+
+  expect refused < 1000
+}
