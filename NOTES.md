@@ -17,7 +17,7 @@ None.
 7. The limit grows while latency agrees with the baseline, and is cut when latency climbs or
    requests fail.
 8. Within the range that README.md gives, a healthy service whose latency is uneven but unchanging
-   has hardly any requests refused.
+   has hardly any requests refused, whether they come steadily or in batches.
 
 ## Other rules
 - A request that's refused isn't queued, and teaches the limiter nothing.
@@ -30,6 +30,8 @@ None.
   that happens after each cut for latency. An overload just then ends the measurement early.
 - Unevenness is learned for the whole service and not for each class, so one uneven class lengthens
   the rounds and baselines of all. A single straggler doesn't count as unevenness.
+- While the load is falling, a climb isn't confirmed until the round has twice as many requests as the
+  load has fallen by, since those that are left to finish are the slow ones.
 - The round that a failure starts can raise the limit as soon as if latency were even.
 - The limit moves only when a permit is released, so work that hangs needs a timeout of its own.
 - Climbing latency cuts the limit even under light load. A service that has become slower for good is

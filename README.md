@@ -66,7 +66,9 @@ for latency that hardly varies, and they grow if it's [uneven](#uneven-latency).
 | Latency stays high although a second cut in a row lowered the load, or the limit is at its minimum | Accepts the new latency, and measures the baselines again |
 | A cut brings latency below the baseline, or uneven latency back within 1.5 times it | Measures the baselines again |
 
-A baseline is the mean of 50 requests. After that it follows a long-run average down, but never up.
+A baseline is the mean of 50 requests, or of three times as many as are in flight if that's more, so
+that the quick start of a batch doesn't pass for normal. After that it follows a long-run average down,
+but never up.
 
 ## Uneven latency
 Latency may vary widely from one request to the next, as it does behind a cache, and there's nothing to

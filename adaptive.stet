@@ -275,8 +275,9 @@ pub fn Limiter.release(
 fn Limiter.learn_from_success(edit self, class: Class, latency: Duration, in_flight: Size) {
   // The caller's times are out of order, so the real latency is unknown.
   if latency < 0s { return }
-  kind: Class? = if @lanes.has(class) { class } else { none }
-  @estimate.note_success(kind, latency, in_flight)
+  held = @lanes.get(class)?.held
+  kind: Class? = if held is none { none } else { class }
+  @estimate.note_success(kind, latency, in_flight, peers: held else @in_flight())
 }
 
 // Requests that were running together usually fail for one reason, so they share one cut.

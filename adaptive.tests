@@ -149,6 +149,9 @@ fn serve(
   limits
 }
 
+// With 100 in flight, that many are skipped, 297 set the baseline, and 100 make the first round.
+const learning_at_100 = 497
+
 test "steady latency grows the limit by its square root each round, up to its maximum" {
   var limiter = Limiter<Traffic>.new(Bounds { min: 1, max: 20 })
   expect serve(edit limiter, 1000, 10ms) == [1, 2, 3, 4, 6, 8, 10, 13, 16, 20]
@@ -174,13 +177,13 @@ test "a caller that works in batches reaches the maximum" {
 test "latency that climbs by more than half cuts the limit, and more deeply the higher it is" {
   (latency, limits) = each((15ms, [100].list()), (16ms, [100, 50].list()), (5s, [100, 40].list()))
   var limiter = starting_at(100)
-  _ = serve(edit limiter, 250, 10ms)
+  _ = serve(edit limiter, learning_at_100, 10ms)
   expect serve(edit limiter, 100, latency) == limits
 }
 
 test "an overload that begins in the middle of a round isn't accepted as normal" {
   var limiter = starting_at(100)
-  _ = serve(edit limiter, 250 + 60, 10ms)
+  _ = serve(edit limiter, learning_at_100 + 60, 10ms)
 
   // With 10 workers left, each permit adds 1 ms. The first round averages only 46 ms.
   expect serve(edit limiter, 40, 100ms) == [100, 40]
@@ -189,13 +192,13 @@ test "an overload that begins in the middle of a round isn't accepted as normal"
 
 test "a service that stays slower is accepted after two cuts" {
   var limiter = starting_at(100)
-  _ = serve(edit limiter, 250, 10ms)
+  _ = serve(edit limiter, learning_at_100, 10ms)
   expect serve(edit limiter, 450, 40ms) == [100, 40, 16, 20, 24, 28]
 }
 
 test "one straggler doesn't cut the limit" {
   var limiter = starting_at(100)
-  _ = serve(edit limiter, 250, 10ms)
+  _ = serve(edit limiter, learning_at_100, 10ms)
   _ = serve(edit limiter, 1, 1h)
   expect serve(edit limiter, 500, 10ms) == [100]
 }
@@ -208,7 +211,7 @@ test "a listed class that's always slow isn't mistaken for overload" {
 
 test "unlisted classes share one baseline, so one that's new isn't learned from nothing" {
   var limiter = starting_at(100)
-  _ = serve(edit limiter, 250, 10ms)
+  _ = serve(edit limiter, learning_at_100, 10ms)
   expect serve(edit limiter, 100, 5s, class: :bulk) == [100, 40]
 }
 
@@ -271,4 +274,13 @@ test "a listed class that's none doesn't share the baseline of the unlisted ones
   }
 
   expect limiter.limit() == 9
+}
+
+test "a listed class is learned at the pace of its own load, and not of everyone's" {
+  var limiter = starting_at(100, [share(:browse, 0)])
+  _ = serve(edit limiter, 1, 10ms, callers: 1)
+  _ = List.filled_by(99, _ => limiter.acquire(:bulk, start))
+
+  // 50 requests set its baseline, and a round has 100.
+  expect count_until_move(edit limiter, at => if at < 50 { 10ms } else { 1s }) == 150
 }

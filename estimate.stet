@@ -44,12 +44,19 @@ pub fn Estimate.new(min_limit: Int, max_limit: Int, limit: Int) -> Estimate<Kind
   Estimate { min_limit, max_limit, limit }
 }
 
-// Learns from a request that succeeded. `in_flight` includes that request.
-pub fn Estimate.note_success(edit self, kind: Kind, latency: Duration, in_flight: Size) {
+// Learns from a request that succeeded. `in_flight` includes that request, and `peers` is the most
+// others of its kind that may be among them.
+pub fn Estimate.note_success(
+  edit self,
+  kind: Kind,
+  latency: Duration,
+  in_flight: Size,
+  peers: Size,
+) {
   claim if @limit > old @limit { 2 * in_flight >= old @limit }
   claim @min_limit == old @min_limit and @max_limit == old @max_limit
 
-  if @measure(kind, latency, in_flight) is some(reading) { @judge(reading) }
+  if @measure(kind, latency, in_flight, peers) is some(reading) { @judge(reading) }
 
   // The rise waits for a busy moment, since a round may well end at the quiet end of a batch.
   if @may_grow and in_flight >= @limit - in_flight { @grow() }
@@ -67,14 +74,21 @@ pub fn Estimate.back_off(edit self) {
   @limit = max(@limit - @limit.ceil_div(backoff_divisor), @min_limit)
 }
 
-fn Estimate.measure(edit self, kind: Kind, latency: Duration, in_flight: Size) -> Reading? {
+fn Estimate.measure(
+  edit self,
+  kind: Kind,
+  latency: Duration,
+  in_flight: Size,
+  peers: Size,
+) -> Reading? {
   // The first requests to finish are the quickest, and would make the baseline too low. Those that
   // were running at a cut show the load from before it.
   to_skip = @to_skip else in_flight
   @to_skip = max(to_skip - 1, 0)
   if to_skip > 0 { return none }
 
-  slowdown = try @baselines.get_or_insert(kind, Baseline.new()).observe(latency, @unevenness)
+  edit baseline = @baselines.get_or_insert(kind, Baseline.new())
+  slowdown = try baseline.observe(latency, @unevenness, load: peers)
   @round.add(slowdown, in_flight, @suspected_unevenness())
 }
 

@@ -35,7 +35,7 @@ test "a rise that's waiting for a busy moment is lost to a failure or a climb" {
     :climb => estimate.judge(reading(4.0))
   }
 
-  estimate.note_success(0, 10ms, in_flight: 100)
+  estimate.note_success(0, 10ms, in_flight: 100, peers: 99)
   expect estimate.limit == limit
 }
 

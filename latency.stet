@@ -16,7 +16,8 @@ const warm_up_size = 50.0
 // About how many requests the long-run average remembers.
 const memory_size = 256.0
 
-// Both of those are multiplied by this many times the unevenness.
+// Both of those are multiplied by this many times the unevenness, or by enough for the warm-up to
+// have this many times the requests that were in flight at once.
 const baseline_stretch = 3.0
 
 // The fewest requests that a round is judged on.
@@ -40,15 +41,25 @@ pub type Baseline {
   average: F64 = 0.0,
   usual: F64 = F64.infinity(),  // During the warm-up, this is the highest that it may come out.
   is_warm: Bool = false,
+  peak_load: Size = 0,
 }
 
 pub fn Baseline.new() -> Baseline { Baseline {} }
 
-// Learns from a latency and returns its slowdown, or none during the warm-up.
-pub fn Baseline.observe(edit self, latency: Duration, unevenness: F64 = 0.0) -> F64? {
+// Learns from a latency and returns its slowdown, or none during the warm-up. `load` is how many
+// requests of its kind are in flight.
+pub fn Baseline.observe(
+  edit self,
+  latency: Duration,
+  unevenness: F64 = 0.0,
+  load: Size = 0,
+) -> F64? {
   // A request that's too quick for the clock counts as one tick, so that no baseline is 0.
   micros = F64(max(latency, 1us).micros())
-  stretch = max(baseline_stretch * unevenness, 1.0)
+
+  // A batch finishes from quickest to slowest, so a fair mean has to span several whole ones.
+  @peak_load = max(@peak_load, load)
+  stretch = max(baseline_stretch * max(unevenness, F64(@peak_load) / warm_up_size), 1.0)
   @samples = min(@samples + 1.0, memory_size * stretch)
   @average += (micros - @average) / @samples
 
@@ -56,7 +67,7 @@ pub fn Baseline.observe(edit self, latency: Duration, unevenness: F64 = 0.0) -> 
   was_warm = @is_warm
   needed = warm_up_size * stretch
   if @samples >= needed or @samples * @average >= needed * @usual { @is_warm = true }
-  if @is_warm and @average < @usual { @usual = @average }
+  if @samples >= needed and @average < @usual { @usual = @average }
   if was_warm { micros / @usual } else { none }
 }
 
@@ -111,15 +122,18 @@ pub fn Round.add(edit self, slowdown: F64, in_flight: Size, unevenness: F64 = 0.
 
 fn Round.least_size(self) -> F64 { F64(max(min_round_size, @peak_load)) }
 
-// Whether the round has seen enough to rule out luck. With even latency, it always has.
+// Whether the round has seen enough to rule out luck. With even latency and a steady load, it
+// always has.
 fn Round.is_conclusive(self, reading: Reading, unevenness: F64) -> Bool {
   if reading.agrees() {
     return @is_brief or @size >= @least_size() * (1.0 + unevenness)
   }
 
-  // When the load falls, the requests that are left to finish are the slow ones. They're allowed
-  // for twice over, since the unevenness is only a rough measure of what each one adds.
-  @size * reading.excess() > (climb_evidence + 2.0 * F64(@deepest_fall)) * unevenness
+  // When the load falls, the requests that are left to finish are the slow ones, so they can be at
+  // most half of the round. They're allowed for twice over, since the unevenness is only a rough
+  // measure of what each one adds.
+  twice_fall = 2.0 * F64(@deepest_fall)
+  @size >= twice_fall and @size * reading.excess() > (climb_evidence + twice_fall) * unevenness
 }
 
 fn Round.reading(self, expected_unevenness: F64) -> Reading {

@@ -24,10 +24,12 @@ test "requests that take no time have a slowdown of 1" {
 
 test "a round has 30 requests, or as many as were in flight" {
   (in_flight, size) = each((1, 30), (30, 30), (80, 80))
+  (slowdown, last_load) = each((1.0, 1), (2.0, in_flight / 2 + 1))
   var round = Round.new()
   for _ in 0..2 {
-    for _ in 1..size { expect round.add(2.0, in_flight) is none }
-    expect round.add(2.0, 1) is some(reading) and reading.slowdown == 2.0 and reading.error == 0.0
+    for _ in 1..size { expect round.add(slowdown, in_flight) is none }
+    reading = round.add(slowdown, last_load) else panic("the round is complete")
+    expect reading.slowdown == slowdown and reading.error == 0.0
   }
 }
 
@@ -95,4 +97,29 @@ test "a fall in load takes more evidence to pass for a climb in uneven latency" 
   expect round.add(2.0, 16, unevenness: 9.0) is none
   for _ in 1..1080 { expect round.add(2.0, 1, unevenness: 9.0) is none }
   expect round.add(2.0, 1, unevenness: 9.0) is not none
+}
+
+test "a baseline is measured over three batches, and doesn't follow the quick start of another" {
+  var baseline = Baseline.new()
+  for batch in 0..20 {
+    for left in reverse 0..1000 {
+      latency = if left >= 500 { 5ms } else { 15ms }
+      slowdown = baseline.observe(latency, load: left + 1)
+      expect (slowdown is none) == (batch < 3)
+      if left == 0 and slowdown is some(slowest) { expect 1.49 < slowest < 1.65 }
+    }
+  }
+}
+
+test "a baseline doesn't follow the quick start of a batch that's larger than any before" {
+  var baseline = warmed_up(10ms)
+  for left in reverse 500..1000 { _ = baseline.observe(5ms, load: left) }
+  expect baseline.observe(10ms) == 1.0
+}
+
+test "the slow end of a batch isn't a round by itself" {
+  var round = Round.new()
+  for left in reverse 1..=50 { expect round.add(4.0, left) is none }
+  for _ in 51..98 { expect round.add(4.0, 50) is none }
+  expect round.add(4.0, 50) is not none
 }
