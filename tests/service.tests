@@ -32,9 +32,12 @@ type World {
 }
 
 fn World.new(initial: Int) -> World {
+  World.within(Bounds { min: 1, max: 1000, initial }, seed: each(1, 2, 3))
+}
+
+fn World.within(bounds: Bounds, seed: Int) -> World {
   shares = [Share { class: Traffic.slow, percent: 0 }]
-  limiter = Limiter.new(Bounds { min: 1, max: 1000, initial }, shares)
-  World { limiter, rng: random.new(each(1, 2, 3)) }
+  World { limiter: Limiter.new(bounds, shares), rng: random.new(seed) }
 }
 
 fn ends_first(a: Running, b: Running) -> Bool { a.ends < b.ends }
@@ -140,4 +143,12 @@ test "a service that sheds its excess is kept busy, with few failures" {
   service = Service { workers: 50, spread: each(Spread.all), has_queue: false }
   world.expect_to_settle(service)
   expect world.run(service, 10_000).failed < 0.03
+}
+
+test "a service that recovers from a slow spell isn't left with a queue" {
+  var world = World.within(Bounds { min: 10, max: 100 }, seed: each(1, 2, 3))
+  spread = each(Spread.all)
+  world.expect_to_settle(Service { workers: 20, spread })
+  _ = world.run(Service { workers: 20, work: 1s, spread }, 3000)
+  world.expect_to_settle(Service { workers: 20, spread })
 }
