@@ -152,3 +152,37 @@ test "a service that recovers from a slow spell isn't left with a queue" {
   _ = world.run(Service { workers: 20, work: 1s, spread }, 3000)
   world.expect_to_settle(Service { workers: 20, spread })
 }
+
+type Workers = Int where 2 <= it <= 100
+type Headroom = Int where 5 <= it <= 20
+type SpellMs = Int where 1 <= it <= 10_000
+type SpellSize = Int where 1 <= it <= 5000
+
+// With no earlier spells, the service is new. With one, it may have had a cold start.
+test "however fast or slow a service has been, the limit settles on its capacity" (
+  workers: Workers,
+  headroom: Headroom,
+  spread: Spread,
+  spells: List<(SpellMs, SpellSize)>,
+  seed: u32,
+) {
+  set_time_limit(120s)
+  var world = World.within(Bounds { min: 1, max: workers * headroom }, seed)
+  for (work_ms, requests) in spells {
+    _ = world.run(Service { workers, work: work_ms * 1ms, spread }, requests)
+  }
+
+  // The last slow requests have to finish first, so allow five times as long as they took.
+  slowest_ms = spells.map(spell => spell.0).max() else 0
+  _ = world.run(Service { workers, spread }, 50_000 + 5 * slowest_ms * workers / 10)
+
+  // They can pass for uneven latency, which lengthens the rounds, so a fair mean needs a long run.
+  report = world.run(Service { workers, spread }, 100_000)
+  expect report.lowest_limit < workers * headroom
+
+  // With no jitter at all, the limit can repeat one cycle whose cuts never quite beat the baseline.
+  if spread is not :constant { expect report.load < 2.0 }
+
+  // A service that's up to 1.5 times slower than it was is cut by half as soon as it has a queue.
+  expect report.busy > 0.7
+}
