@@ -1,7 +1,13 @@
 # Notes
 
 ## Open questions about the spec
-None.
+1. Should a limit that's stuck at `max` be lowered now and then, as a probe? Today it isn't, so a queue
+   that got into the baseline can stay for good. A probe would refuse some healthy requests.
+2. Should a slow class count by its time? Today each request counts equally, so exports that are 2% of
+   the requests can get ten times slower without a cut.
+3. Should idle reservations count as in use? Today they don't, as rule 2 says.
+4. Should uneven latency recover from failures as fast as even latency? With one miss in 100 and 1% of
+   requests failing, about a fifth are refused, against almost none if latency is even.
 
 ## Rules that must always hold
 1. The limit stays within the bounds that I configured.
@@ -24,8 +30,8 @@ None.
 - Reservations follow the limit at once, both up and down.
 - A success whose release is timed before its grant frees its permit, and teaches nothing. One that
   takes no time counts as a microsecond.
-- The successes that were in flight at the start, or at a cut for latency, aren't measured. Nor does a
-  request count toward a round while its baseline is being measured.
+- At the start, and after a cut for latency, as many successes as are in flight go unmeasured. Nor does
+  a request count toward a round while its baseline is being measured.
 - Latency neither cuts nor raises the limit while its baseline is being measured. If latency is uneven,
   that happens after each cut for latency. An overload just then ends the measurement early.
 - Unevenness is learned for the whole service and not for each class, so one uneven class lengthens

@@ -46,9 +46,11 @@ the permit of a request that fails or panics. Permits never expire, so one that'
   the permits that nobody reserved. If idle classes reserve more than half, the limit stops growing, and
   the others may be refused however healthy the service is.
 - **List a class that's much slower or quicker than the rest,** even at 0 percent. Each listed class
-  has its own latency baseline, and the unlisted ones share one.
+  has its own latency baseline, and the unlisted ones share one. Every request counts equally, so a climb
+  in a rare listed class alone can go unnoticed.
 - **Start low.** The first requests set the baseline. If they overload the service, it takes thousands
-  more to correct that.
+  more to correct that, and it's never corrected unless `max` and your callers leave room for the load
+  to grow by over half. Rarely, a run of slow and fast spells leaves a queue in the baseline in that way too.
 - **Return a permit to the limiter that granted it.** Another ignores it, unless it has granted one
   with the same serial number and time.
 
@@ -62,6 +64,7 @@ for latency that hardly varies, and they grow if it's [uneven](#uneven-latency).
 |-|-|
 | A round's latency is within 1.5 times the baseline, allowing for noise | Adds the limit's square root, at the next success with at least half of the permits in use |
 | It's higher | Cuts the limit in proportion, by up to 60% |
+| The baseline is over 1.5 times a round's latency | Holds the limit for about two of the old latencies, and measures the baselines again |
 | A request fails | Cuts the limit by 10%, rounded up, and starts the round again. Requests that were running at that cut don't cut it again |
 | Latency stays high although a second cut in a row lowered the load, or the limit is at its minimum | Accepts the new latency, and measures the baselines again |
 | A cut brings latency below the baseline, or uneven latency back within 1.5 times it | Measures the baselines again |
@@ -150,7 +153,7 @@ apart. They don't say that latency ever moves the limit, or how far a failure do
 haven't run out is checked at run time.
 
 **Only tested:** how the limit moves within those rules, including on a simulated service whose capacity
-and speed change; that uneven latency is hardly ever refused, with a `min` from 1 to 10 and with two
+and speed change, or that's sent batches; that uneven latency is hardly ever refused, with a `min` from 1 to 10 and with two
 classes that have shares; that learning ends within 150 + 1,000 / `min` times a slow request, for one
 class; that a climb in it is still cut, and a fall from 50 workers to 5 is met within 3 seconds; and use
 from several tasks and cores. The other times and rates above were measured once, and no test holds them.

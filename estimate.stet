@@ -35,7 +35,7 @@ pub type Estimate<Kind: Key + Copy + Owned> {
   may_grow: Bool = false,  // The last round earned a rise, which hasn't been needed yet.
   before_cut: Reading? = none,  // The last reading, if it led to a cut.
   is_repeat_cut: Bool = false,  // That cut came straight after another.
-  unevenness: F64 = 0.0,  // Of normal latency, so a reading that leads to a cut doesn't add to it.
+  unevenness: F64 = 0.0,  // Of normal latency, so a climb or a fall doesn't add to it.
 } where 1 <= min_limit <= limit <= max_limit
 
 pub fn Estimate.new(min_limit: Int, max_limit: Int, limit: Int) -> Estimate<Kind> {
@@ -106,7 +106,10 @@ fn Estimate.judge(edit self, reading: Reading) {
   // cut that worked would look futile.
   is_futile = @is_repeat_cut and before_cut is some(before) and was_futile(before, reading)
 
-  if reading.agrees() {
+  if reading.has_fallen() {
+    // A rise would fill the gap with a queue, which the baselines would then come down to meet.
+    for _, edit baseline in @baselines { baseline.lower() }
+  } else if reading.agrees() {
     @unevenness = max(reading.unevenness, unless_slight(@unevenness * unevenness_kept))
     if before_cut is not none and @unevenness > 0.0 {
       // One round is too noisy to say if the baselines are off, and the queue is at its shortest.

@@ -20,6 +20,9 @@ const memory_size = 256.0
 // have this many times the requests that were in flight at once.
 const baseline_stretch = 3.0
 
+// After latency falls, this many of the old latencies pass before a baseline is measured again.
+const settling_time = 2.0
+
 // The fewest requests that a round is judged on.
 const min_round_size = 30
 
@@ -42,6 +45,7 @@ pub type Baseline {
   usual: F64 = F64.infinity(),  // During the warm-up, this is the highest that it may come out.
   is_warm: Bool = false,
   peak_load: Size = 0,
+  to_settle: F64 = 0.0,  // The total latency to leave unmeasured before the warm-up.
 }
 
 pub fn Baseline.new() -> Baseline { Baseline {} }
@@ -56,6 +60,10 @@ pub fn Baseline.observe(
 ) -> F64? {
   // A request that's too quick for the clock counts as one tick, so that no baseline is 0.
   micros = F64(max(latency, 1us).micros())
+  if @to_settle > 0.0 {
+    @to_settle -= micros
+    return none
+  }
 
   // A batch finishes from quickest to slowest, so a fair mean has to span several whole ones.
   @peak_load = max(@peak_load, load)
@@ -75,12 +83,24 @@ pub fn Baseline.observe(
 // tolerance, so that an overload which begins meanwhile isn't taken for normal.
 pub fn Baseline.refine(edit self) { self = Baseline { usual: @usual * tolerated_slowdown } }
 
-// What a round of requests showed. `error` is the standard error of the mean `slowdown`, and
-// `load` is the mean number of requests in flight.
-pub data Reading { slowdown: F64, error: F64, load: F64, unevenness: F64 }
+// Repeats the warm-up for a baseline that's far too high, once the slow requests that are still
+// running have had time to finish. Latencies add up to the time that passes times the load.
+pub fn Baseline.lower(edit self) {
+  self = Baseline { usual: @usual, to_settle: settling_time * @average * F64(@peak_load) }
+}
 
-// Whether latency agrees with the baseline.
+// What a round of requests showed. `error` is the standard error of the mean `slowdown`, and
+// `load` is the mean number of requests in flight. A round that was too short for the unevenness
+// `is_rough`, since it may have held no slow request.
+pub data Reading { slowdown: F64, error: F64, load: F64, unevenness: F64, is_rough: Bool = false }
+
+// Whether latency is no higher than the baseline allows.
 pub fn Reading.agrees(self) -> Bool { @excess() <= 0.0 }
+
+// Whether latency is below the baseline by more than it may be above it.
+pub fn Reading.has_fallen(self) -> Bool {
+  not @is_rough and (@slowdown + @error) * tolerated_slowdown < 1.0
+}
 
 // Taking off the error keeps noise, or one straggler, from passing for a climb.
 fn Reading.excess(self) -> F64 { @slowdown - @error - tolerated_slowdown }
@@ -125,9 +145,7 @@ fn Round.least_size(self) -> F64 { F64(max(min_round_size, @peak_load)) }
 // Whether the round has seen enough to rule out luck. With even latency and a steady load, it
 // always has.
 fn Round.is_conclusive(self, reading: Reading, unevenness: F64) -> Bool {
-  if reading.agrees() {
-    return @is_brief or @size >= @least_size() * (1.0 + unevenness)
-  }
+  if reading.agrees() { return @is_brief or not reading.is_rough }
 
   // When the load falls, the requests that are left to finish are the slow ones, so they can be at
   // most half of the round. They're allowed for twice over, since the unevenness is only a rough
@@ -146,7 +164,9 @@ fn Round.reading(self, expected_unevenness: F64) -> Reading {
   rest = variance(@size - 1.0, @slowdown_sum - worst, @square_sum - worst * worst)
   scale = slowdown * slowdown
   unevenness = unless_slight(max(rest / scale, min(whole / scale, expected_unevenness)))
-  Reading { slowdown, error: (whole / (@size - 1.0)).sqrt(), load: @load_sum / @size, unevenness }
+  error = (whole / (@size - 1.0)).sqrt()
+  is_rough = @size < @least_size() * (1.0 + expected_unevenness)
+  Reading { slowdown, error, load: @load_sum / @size, unevenness, is_rough }
 }
 
 // Rounding can leave the variance of equal numbers just below 0.
