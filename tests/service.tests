@@ -153,20 +153,14 @@ test "a service that recovers from a slow spell isn't left with a queue" {
   world.expect_to_settle(Service { workers: 20, spread })
 }
 
-type Workers = Int where 2 <= it <= 100
-type Headroom = Int where 5 <= it <= 20
-type SpellMs = Int where 1 <= it <= 10_000
-type SpellSize = Int where 1 <= it <= 5000
-
-// With no earlier spells, the service is new. With one, it may have had a cold start.
-test "however fast or slow a service has been, the limit settles on its capacity" (
-  workers: Workers,
-  headroom: Headroom,
+// Each spell is the milliseconds that a request's work takes, and a number of requests.
+fn expect_to_settle_after(
+  spells: [(SpellMs, SpellSize)],
+  workers: Int,
+  headroom: Int,
   spread: Spread,
-  spells: List<(SpellMs, SpellSize)>,
-  seed: u32,
+  seed: Int,
 ) {
-  set_time_limit(120s)
   var world = World.within(Bounds { min: 1, max: workers * headroom }, seed)
   for (work_ms, requests) in spells {
     _ = world.run(Service { workers, work: work_ms * 1ms, spread }, requests)
@@ -185,4 +179,35 @@ test "however fast or slow a service has been, the limit settles on its capacity
 
   // A service that's up to 1.5 times slower than it was is cut by half as soon as it has a queue.
   expect report.busy > 0.7
+}
+
+type Workers = Int where 2 <= it <= 100
+type Headroom = Int where 5 <= it <= 20
+type SpellMs = Int where 1 <= it <= 10_000
+type SpellSize = Int where 1 <= it <= 5000
+
+// With no earlier spells, the service is new. With one, it may have had a cold start.
+test "however fast or slow a service has been, the limit settles on its capacity" (
+  workers: Workers,
+  headroom: Headroom,
+  spread: Spread,
+  spells: List<(SpellMs, SpellSize)>,
+  seed: u32,
+) {
+  set_time_limit(120s)
+  expect_to_settle_after(spells, workers, headroom, spread, seed)
+}
+
+test "spells that take the limit to its maximum with a queue in the baseline don't leave it there" {
+  spells: List<(SpellMs, SpellSize)> = [
+    (4238, 87),
+    (4948, 45),
+    (136, 96),
+    (1, 48),
+    (496, 3156),
+    (1, 379),
+    (2055, 9),
+    (17, 940),
+  ]
+  expect_to_settle_after(spells, workers: 21, headroom: 5, spread: :uniform, seed: 30)
 }
