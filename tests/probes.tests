@@ -103,6 +103,12 @@ fn World.run_for(edit self, span: Duration) -> Report {
   report
 }
 
+fn World.run(edit self, requests: Int) -> Report {
+  var report = Report { lowest_limit: @limiter.limit() }
+  while report.ended < requests { @step(@now + 1h, edit report) }
+  report
+}
+
 test "a service that's overloaded from the start is relieved" {
   (work, too_many) = each((Work.uniform(10ms), 40.0), (Work.constant(10ms), 50.0))
   var world = World.new(Service { workers: 20, work }, each(1, 2, 3))
@@ -134,4 +140,49 @@ test "callers who never take every permit meet no probe" {
 test "a limit with no room to move isn't probed" {
   var world = World.new(Service { workers: 20 }, each(1, 2, 3), min_limit: 100)
   expect world.run_for(60s).lowest_limit == 100
+}
+
+type Seed = Int where 1 <= it < 2147483647
+type MaxLimit = Int where 3 <= it <= 1000
+type WorkMs = Int where 1 <= it <= 10_000
+type Percent = Int where 1 <= it <= 100
+type Requests = Int where 0 <= it <= 90_000
+
+// A load that's a percentage of the way to just under half of the maximum.
+fn under_half(max_limit: Int, percent: Percent) -> Int {
+  max((max_limit - 1) / 2 * percent / 100, 1)
+}
+
+fn even_work(mean: Duration, has_jitter: Bool) -> Work {
+  if has_jitter { :uniform(mean) } else { :constant(mean) }
+}
+
+// No limit within the bounds could halve the latency, and the workers are mostly busy.
+fn World.expect_relief(edit self, requests: Int = 30_000) {
+  report = @run(requests)
+  expect report.in_flight() < 2.0 * F64(max(@service.workers, @limiter.min_limit()))
+  expect report.busy_workers() > 0.7 * F64(@service.workers)
+}
+
+// The service is healthy at first, with just the latency that the overload will have. So the
+// overload can begin at any moment, and latency doesn't give it away.
+test "an overload at the maximum is relieved within 50,000 successes, whenever it begins" (
+  max_limit: MaxLimit,
+  min_percent: Percent,
+  workers_percent: Percent,
+  work_ms: WorkMs,
+  has_jitter: Bool,
+  healthy_for: Requests,
+  seed: Seed,
+) {
+  set_time_limit(120s)
+  workers = under_half(max_limit, workers_percent)
+  latency = work_ms * 1ms * max_limit / workers
+  healthy = Service { workers: max_limit, work: even_work(latency, has_jitter) }
+  var world = World.new(healthy, seed, under_half(max_limit, min_percent), max_limit)
+  _ = world.run(healthy_for)
+
+  world.service = Service { workers, work: even_work(work_ms * 1ms, has_jitter) }
+  _ = world.run(50_000)
+  world.expect_relief()
 }
