@@ -35,6 +35,9 @@ pub fn unless_slight(unevenness: F64) -> F64 {
   if unevenness < 0.5 { 0.0 } else { unevenness }
 }
 
+// A request that's too quick for the clock counts as one tick, so that no mean is 0.
+pub fn to_micros(latency: Duration) -> F64 { F64(max(latency, 1us).micros()) }
+
 // The usual latency of one kind of request, in microseconds.
 //
 // After its warm-up, it follows the long-run average down but never up. If it rose with the
@@ -58,8 +61,7 @@ pub fn Baseline.observe(
   unevenness: F64 = 0.0,
   load: Size = 0,
 ) -> F64? {
-  // A request that's too quick for the clock counts as one tick, so that no baseline is 0.
-  micros = F64(max(latency, 1us).micros())
+  micros = to_micros(latency)
   if @to_settle > 0.0 {
     @to_settle -= micros
     return none
@@ -170,7 +172,7 @@ fn Round.reading(self, expected_unevenness: F64) -> Reading {
 }
 
 // Rounding can leave the variance of equal numbers just below 0.
-fn variance(count: F64, sum: F64, square_sum: F64) -> F64 {
+pub fn variance(count: F64, sum: F64, square_sum: F64) -> F64 {
   mean = sum / count
   max(square_sum / count - mean * mean, 0.0)
 }

@@ -1,0 +1,64 @@
+// Compares the latencies of two stretches of requests. It needs no baseline, so it still works when
+// the baselines are wrong.
+
+must only panic explicitly
+
+import ./latency { to_micros, unless_slight, variance }
+
+// How many standard errors a comparison allows for luck.
+const luck_allowance = 1.5
+
+// Latencies in microseconds.
+type Tally { count: F64 = 0.0, sum: F64 = 0.0, square_sum: F64 = 0.0 }
+
+fn Tally.add(edit self, micros: F64) {
+  @count += 1.0
+  @sum += micros
+  @square_sum += micros * micros
+}
+
+fn Tally.mean(self) -> F64 { @sum / @count }
+
+fn Tally.unevenness(self) -> F64 { variance(@count, @sum, @square_sum) / (@mean() * @mean()) }
+
+// The latencies of a stretch of requests.
+pub type Sample<Kind: Key + Copy + Owned> {
+  whole: Tally = Tally {},
+  kinds: Map<Kind, Tally> = Map(),
+}
+
+pub fn Sample.new() -> Sample<Kind> { Sample {} }
+
+pub fn Sample.add(edit self, kind: Kind, latency: Duration) {
+  micros = to_micros(latency)
+  @whole.add(micros)
+  @kinds.get_or_insert(kind, Tally {}).add(micros)
+}
+
+pub fn Sample.size(self) -> F64 { @whole.count }
+
+// How much requests differ from others of their own kind.
+pub fn Sample.unevenness_within_kinds(self) -> F64 {
+  var total = 0.0
+  for _, tally in @kinds { total += tally.count * tally.unevenness() }
+  unless_slight(total / @size())
+}
+
+// How much requests differ, whether within a kind or between kinds.
+pub fn Sample.unevenness(self) -> F64 {
+  max(@unevenness_within_kinds(), unless_slight(@whole.unevenness()))
+}
+
+// Whether latency is under `fraction` of what it was before, by more than luck would explain. Each
+// request is compared with its own kind, so that a change in the mix doesn't look like a fall.
+pub fn Sample.is_below(self, before: Sample<Kind>, fraction: F64) -> Bool {
+  var count = 0.0, ratio_sum = 0.0, sum_variance = 0.0
+  for kind, now in @kinds {
+    earlier = before.kinds.get(kind) else continue
+    count += now.count
+    ratio_sum += now.sum / earlier.mean()
+    sum_variance += earlier.unevenness() * now.count * (1.0 + now.count / earlier.count)
+  }
+
+  ratio_sum + luck_allowance * sum_variance.sqrt() < fraction * count
+}
