@@ -1,13 +1,11 @@
 # Notes
 
 ## Open questions about the spec
-1. Should a limit that's stuck at `max` be lowered now and then, as a probe? Today it isn't, so a queue
-   that got into the baseline can stay for good. A probe would refuse some healthy requests.
-2. Should a slow class count by its time? Today each request counts equally, so exports that are 2% of
-   the requests can get ten times slower without a cut.
-3. Should idle reservations count as in use? Today they don't, as rule 2 says.
-4. Should uneven latency recover from failures as fast as even latency? With one miss in 100 and 1% of
-   requests failing, about a fifth are refused, against almost none if latency is even.
+1. With a `max` over 1,000, which matters more: relief within 50,000 successes, or a cost under 3%? A
+   probe costs about `max` requests, so both can't always hold. Today the first probe comes early, and
+   later ones keep to the cost.
+2. Should a refusal for a reservation count as callers taking every permit? Today it doesn't, since idle
+   reservations count as unused. So a gateway whose reservations are never all filled is never probed.
 
 ## Rules that must always hold
 1. The limit stays within the bounds that I configured.
@@ -24,14 +22,23 @@
    requests fail.
 8. Within the range that README.md gives, a healthy service whose latency is uneven but unchanging
    has hardly any requests refused, whether they come steadily or in batches.
+9. An overloaded service isn't left for good with the limit at its maximum and every permit in use,
+   where a lower limit within the bounds would more than halve its latency.
+10. A healthy service loses hardly anything to probes, and nothing if its callers never reach the limit.
+11. A probe keeps every other rule. It stays within the bounds, revokes no permit and respects the
+    shares, and the limit doesn't come back up while most permits sit unused.
 
 ## Other rules
 - A request that's refused isn't queued, and teaches the limiter nothing.
 - Reservations follow the limit at once, both up and down.
 - A success whose release is timed before its grant frees its permit, and teaches nothing. One that
   takes no time counts as a microsecond.
-- At the start, and after a cut for latency, as many successes as are in flight go unmeasured. Nor does
-  a request count toward a round while its baseline is being measured.
+- At the start, and after a probe or latency lowers the limit, as many successes as are in flight go
+  unmeasured. Nor does a request count toward a round while its baseline is being measured.
+- A failure during a probe cuts both the limit and the one that it'll return to. A climb in latency ends
+  the probe with a cut, and the limit then has to grow back.
+- A climb or a fall in latency starts the wait for a probe again, as for a first probe. A failure doesn't.
+- A probe goes on until it has seen enough successes, so one that meets a quiet spell lasts longer.
 - Latency neither cuts nor raises the limit while its baseline is being measured. If latency is uneven,
   that happens after each cut for latency. An overload just then ends the measurement early.
 - Unevenness is learned for the whole service and not for each class, so one uneven class lengthens

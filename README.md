@@ -43,14 +43,13 @@ the permit of a request that fails or panics. Permits never expire, so one that'
   failure can cut the limit. Report `:ignored` for a request that was canceled or invalid.
 - **Shares** are whole percentages, rounded down to whole permits, so choose a `min` at which yours
   come to at least one. A reservation isn't lent out while it's idle. Any class, listed or not, may use
-  the permits that nobody reserved. If idle classes reserve more than half, the limit stops growing, and
-  the others may be refused however healthy the service is.
+  the permits that nobody reserved. Idle reservations count as unused. So if they come to more than half,
+  the limit stops growing, and the others may be refused however healthy the service is.
 - **List a class that's much slower or quicker than the rest,** even at 0 percent. Each listed class
-  has its own latency baseline, and the unlisted ones share one. Every request counts equally, so a climb
-  in a rare listed class alone can go unnoticed.
-- **Start low.** The first requests set the baseline. If they overload the service, it takes thousands
-  more to correct that, and it's never corrected unless `max` and your callers leave room for the load
-  to grow by over half. Rarely, a run of slow and fast spells leaves a queue in the baseline in that way too.
+  has its own latency baseline, and the unlisted ones share one. Every request counts equally, whatever
+  its class, so exports that are 2% of the requests can get ten times slower without a cut.
+- **Start low.** The first requests set the baseline. If they overload the service, it can take tens of
+  thousands more before a [probe](#probes) corrects that, and [some queues stay](#queues-that-stay).
 - **Return a permit to the limiter that granted it.** Another ignores it, unless it has granted one
   with the same serial number and time.
 
@@ -68,10 +67,53 @@ for latency that hardly varies, and they grow if it's [uneven](#uneven-latency).
 | A request fails | Cuts the limit by 10%, rounded up, and starts the round again. Requests that were running at that cut don't cut it again |
 | Latency stays high although a second cut in a row lowered the load, or the limit is at its minimum | Accepts the new latency, and measures the baselines again |
 | A cut brings latency below the baseline, or uneven latency back within 1.5 times it | Measures the baselines again |
+| The limit has long been at `max`, and callers keep taking every permit | [Probes](#probes) |
 
 A baseline is the mean of 50 requests, or of three times as many as are in flight if that's more, so
 that the quick start of a batch doesn't pass for normal. After that it follows a long-run average down,
 but never up.
+
+## Probes
+A queue that got into the baseline looks normal, and at `max` the load can't grow to show it up. So the
+limiter halves the limit briefly, though never below `min`, to see whether latency falls with the load.
+- **If it falls** by about a quarter or more, the limiter goes on halving while that helps, and measures
+  the baselines again. The limit then settles near the service's capacity.
+- **If it doesn't,** the limit returns to `max` at a success with at least half of the permits in use, and
+  the wait begins again. If latency is uneven, the limit grows back a round at a time.
+
+Here latency is even if it stays within about half of its mean, over all classes together.
+
+**When a probe comes.** The wait is counted in successes, from when callers take every permit at `max`. It
+starts again if they don't do so for a while, which for even latency is 3,000 successes, or ten times
+`max` if that's more. Callers who never take every permit meet no probe.
+
+| Latency | Successes between probes, with a `max` of 100 | With a `max` of 1,000 |
+|-|-|-|
+| Even | 20,000 | 40,000 |
+| One slow request in ten | About 220,000 | About 5 million |
+| One in 100 | About 2 million | About 50 million |
+
+A queue evens latency out, so an overloaded service waits less than a healthy one. With even latency and a
+`max` of up to 1,000, a stuck limit is corrected within 50,000 successes, however long a request takes.
+
+**What it costs.** A healthy service loses less than 3% of what it would serve at `max`, and usually 1 to
+2%. That includes uneven latency within the range below. The loss comes all at once: with even latency,
+half of the permits are withheld for about 1.25 times `max` successes, or `max` + 150 if that's more.
+
+**With a `max` over 1,000,** even latency is probed every 40 times `max` successes, which is too late for
+the 50,000. So the first probe, and the first after latency has climbed or fallen, waits for only 10,000.
+That's in time for a `max` of up to about 5,000. The next waits longer to pay for it, so a run of under 40
+times `max` successes can lose more than 3%. An overload that begins with no change in latency has to wait.
+
+### Queues that stay
+These are never corrected once they're in the baseline:
+- **Callers never take every permit,** or only now and then. That includes a class that never fills its
+  reservation, even while the others are refused, and failures that keep the limit from reaching `max`.
+- **The queue is there at `min` too,** or `min` is over about two thirds of `max`, so that the latency at
+  `max` is still within 1.5 times the best.
+- **The queue is short,** so that halving the limit takes less than about a quarter off latency.
+- **Latency has no jitter at all.** The limit can then repeat one cycle of rises and cuts, in which no cut
+  quite beats the baseline. It doesn't stay at `max`, so there's no probe.
 
 ## Uneven latency
 Latency may vary widely from one request to the next, as it does behind a cache, and there's nothing to
@@ -115,6 +157,10 @@ that some of the queue is taken for normal. That happens from 50 workers too, wh
 keeps 12 to 22 requests in flight for the next half minute. An overload that begins while a baseline is
 measured from nothing is also taken for normal at first. **If a late cut would hurt, give requests a
 timeout, and release those that reach it as `:failed`.**
+
+### Recovering from failures
+Longer rounds make the limit grow back more slowly after a failure. With one miss in 100 and 1% of requests
+failing, about 20% of requests are refused, against almost none if latency is even.
 
 ### Rarer slow requests
 **If slow requests are rarer, and still take much of the total time,** needless refusals return. At one

@@ -284,3 +284,103 @@ test "a listed class is learned at the pace of its own load, and not of everyone
   // 50 requests set its baseline, and a round has 100.
   expect count_until_move(edit limiter, at => if at < 50 { 10ms } else { 1s }) == 150
 }
+
+// Fills the limiter, and finishes its oldest request, until the limit moves or `most` have
+// finished. Each takes 10 ms, or longer if it had to queue for the workers. This returns how many
+// finished.
+fn flood_until_move(
+  edit limiter: Limiter<Traffic>,
+  workers: Int = 10_000,
+  most: Int = 1_000_000,
+) -> Int {
+  limit = limiter.limit()
+  latency = 10ms * max(limit, workers) / workers
+  var running = Deque<Permit>(), count = 0
+  while limiter.limit() == limit and count < most {
+    for class in Traffic.all {
+      for permit in take_all(edit limiter, class) { running.push_back(permit) }
+    }
+
+    oldest = running.pop_front() else panic("the limiter is full")
+    limiter.release(oldest, start + latency, :succeeded)
+    count += 1
+  }
+
+  for permit in running { expect limiter.release(permit, start, :ignored) }
+  count
+}
+
+// A limiter whose first probe has just begun.
+fn probing(shares: [Share<Traffic>] = []) -> Limiter<Traffic> {
+  var limiter = starting_at(100, shares)
+  expect flood_until_move(edit limiter) == 20_100 and limiter.limit() == 50
+  limiter
+}
+
+test "a probe that finds no queue is brief, and is repeated" {
+  var limiter = probing()
+  for _ in 0..3 {
+    expect flood_until_move(edit limiter) == 200 and limiter.limit() == 100
+    expect flood_until_move(edit limiter) == 20_000 and limiter.limit() == 50
+  }
+}
+
+test "a probe halves the limit while that helps, within the bounds, and undoes a halving too many" {
+  (min_limit, workers, limits) = each((1, 21, [50, 25, 13, 25]), (20, 5, [50, 25, 20, 24]))
+  var limiter = Limiter<Traffic>.new(Bounds { min: min_limit, max: 100, initial: 100 })
+  for limit in limits {
+    _ = flood_until_move(edit limiter, workers)
+    expect limiter.limit() == limit
+  }
+}
+
+test "with a large maximum, the first probe comes early, and the second makes up for that" {
+  var limiter = Limiter<Traffic>.new(Bounds { min: 1, max: 2000, initial: 2000 })
+  for count in [12_000, 1500, 150_000, 1500, 80_000] {
+    expect flood_until_move(edit limiter) == count
+  }
+}
+
+test "a lull starts the wait for a probe again, but a short dip doesn't" {
+  (quiet, left) = each((2000, 3100), (4000, 20_000))
+  var limiter = starting_at(100)
+  _ = flood_until_move(edit limiter, most: 15_000)
+  _ = serve(edit limiter, quiet, 10ms, callers: 99)
+  expect flood_until_move(edit limiter) == left
+}
+
+test "a probe respects the shares" {
+  var limiter = probing([share(:checkout, 30)])
+  expect take_all(edit limiter, :bulk).size == 35
+  expect take_all(edit limiter, :checkout).size == 15
+}
+
+test "there's no probe while a reservation is idle" {
+  var limiter = starting_at(100, [share(:checkout, 1)])
+  expect serve(edit limiter, 50_000, 10ms) == [100]
+}
+
+test "the limit doesn't come back from a probe while most permits are unused" {
+  var limiter = probing()
+  expect serve(edit limiter, 5000, 10ms, callers: 24) == [50]
+  expect serve(edit limiter, 1, 10ms, callers: 25) == [50, 100]
+}
+
+test "a failure during a probe cuts the limit, and the probe's end doesn't undo that" {
+  var limiter = probing()
+  limiter.release(limiter.acquire(:bulk, start), start, :failed)
+  expect serve(edit limiter, 1000, 10ms) == [45, 90, 99, 100]
+}
+
+test "a climb during a probe cuts the limit, which then has to grow back" {
+  var limiter = probing()
+  expect serve(edit limiter, 150, 20ms) == [50, 20]
+  expect serve(edit limiter, 100, 10ms) == [20, 24, 28]
+}
+
+test "a straggler doesn't prolong a probe" {
+  var limiter = probing()
+  _ = flood_until_move(edit limiter, most: 100)
+  _ = serve(edit limiter, 1, 1h)
+  expect flood_until_move(edit limiter) == 99 and limiter.limit() == 100
+}

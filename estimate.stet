@@ -4,6 +4,8 @@
 must only panic explicitly
 
 import ./latency { Baseline, Reading, Round, unless_slight }
+import ./probe { Probe, Watch, halved }
+import ./sample { Sample }
 
 // A failure takes off one part in this many of the limit.
 const backoff_divisor = 10
@@ -36,7 +38,10 @@ pub type Estimate<Kind: Key + Copy + Owned> {
   before_cut: Reading? = none,  // The last reading, if it led to a cut.
   is_repeat_cut: Bool = false,  // That cut came straight after another.
   unevenness: F64 = 0.0,  // Of normal latency, so a climb or a fall doesn't add to it.
-} where 1 <= min_limit <= limit <= max_limit
+  watch: Watch<Kind> = Watch.new(),
+  probe: Probe<Kind>? = none,
+  return_to: Int = 0,  // The limit that the next rise restores after a probe, or else 0.
+} where 1 <= min_limit <= limit <= max_limit and 0 <= return_to <= max_limit
 
 pub fn Estimate.new(min_limit: Int, max_limit: Int, limit: Int) -> Estimate<Kind> {
   require 1 <= min_limit <= limit <= max_limit
@@ -56,7 +61,14 @@ pub fn Estimate.note_success(
   claim if @limit > old @limit { 2 * in_flight >= old @limit }
   claim @min_limit == old @min_limit and @max_limit == old @max_limit
 
-  if @measure(kind, latency, in_flight, peers) is some(reading) { @judge(reading) }
+  // The first requests to finish are the quickest, and would make the baseline too low. Those that
+  // were running at a cut show the load from before it.
+  to_skip = @to_skip else in_flight
+  @to_skip = max(to_skip - 1, 0)
+  if to_skip == 0 {
+    if @measure(kind, latency, in_flight, peers) is some(reading) { @judge(reading) }
+    @advance_probe(kind, latency, in_flight)
+  }
 
   // The rise waits for a busy moment, since a round may well end at the quiet end of a batch.
   if @may_grow and in_flight >= @limit - in_flight { @grow() }
@@ -72,6 +84,7 @@ pub fn Estimate.note_failure(edit self) {
 // Cuts the limit because a request failed.
 pub fn Estimate.back_off(edit self) {
   @limit = max(@limit - @limit.ceil_div(backoff_divisor), @min_limit)
+  @return_to -= @return_to.ceil_div(backoff_divisor)
 }
 
 fn Estimate.measure(
@@ -81,14 +94,9 @@ fn Estimate.measure(
   in_flight: Size,
   peers: Size,
 ) -> Reading? {
-  // The first requests to finish are the quickest, and would make the baseline too low. Those that
-  // were running at a cut show the load from before it.
-  to_skip = @to_skip else in_flight
-  @to_skip = max(to_skip - 1, 0)
-  if to_skip > 0 { return none }
-
   edit baseline = @baselines.get_or_insert(kind, Baseline.new())
   slowdown = try baseline.observe(latency, @unevenness, load: peers)
+  if @probe is some(probe) { @round.allow_for_fall_from(probe.old_load) }
   @round.add(slowdown, in_flight, @suspected_unevenness())
 }
 
@@ -98,6 +106,10 @@ fn Estimate.suspected_unevenness(self) -> F64 { max(@unevenness, @before_cut?.un
 
 // Each cut for latency is also an experiment, and the next reading says if the baselines are right.
 fn Estimate.judge(edit self, reading: Reading) {
+  // A probe holds the limit still, and only a climb interrupts it.
+  if @probe is not none and reading.agrees() { return }
+  if reading.has_fallen() or not reading.agrees() { @restart_watch() }
+
   suspected_unevenness = @suspected_unevenness()
   before_cut = @before_cut.take()
   @may_grow = false
@@ -140,7 +152,8 @@ fn was_futile(before: Reading, after: Reading) -> Bool {
 }
 
 fn Estimate.grow(edit self) {
-  @limit += min(@limit.isqrt(), @max_limit - @limit)
+  @limit = max(@limit + min(@limit.isqrt(), @max_limit - @limit), @return_to)
+  @return_to = 0
   @may_grow = false
 }
 
@@ -152,4 +165,50 @@ fn Estimate.cut(edit self, reading: Reading) {
   @limit = (F64(@limit) * fraction).round().to_int_clamped(@min_limit, @limit - 1)
   @to_skip = none
   @before_cut = reading
+}
+
+// Starts a probe if one is due, or goes on with the one that's running.
+fn Estimate.advance_probe(edit self, kind: Kind, latency: Duration, in_flight: Size) {
+  if edit @probe is some(probe) {
+    if probe.add(kind, latency, in_flight) { @conclude_probe(in_flight) }
+  } else if @limit > @min_limit {
+    is_full = @limit == @max_limit and in_flight >= @limit
+    if @watch.observe(kind, latency, is_full, @max_limit) is some(before) { @start_probe(before, in_flight) }
+  }
+}
+
+fn Estimate.start_probe(edit self, take before: Sample<Kind>, in_flight: Size) {
+  // With uneven latency the limit has to grow back. Permits that all came back at once would send a
+  // wave of quick requests and then one of slow ones, which would pass for a climb.
+  @return_to = if before.unevenness() == 0.0 { @limit } else { 0 }
+
+  lowered = max(halved(@limit), @min_limit)
+  @probe = Probe.new(before, in_flight, old_limit: @limit, new_limit: lowered)
+  @limit = lowered
+  @round = Round.new()
+  @to_skip = none
+  @may_grow = false
+}
+
+// The limit is halved for as long as that helps, and the halving that doesn't is undone.
+fn Estimate.conclude_probe(edit self, in_flight: Size) {
+  probe = @probe.take() else return
+  if probe.has_helped() {
+    // The baselines were measured with a queue in them, which also evened latency out.
+    @baselines.clear()
+    @unevenness = unless_slight(probe.after.unevenness_within_kinds())
+    @round = Round.new()
+    @return_to = 0
+    if @limit > @min_limit { @start_probe(probe.after, in_flight) }
+  } else {
+    // Any other rise waits for a round, so that new baselines are measured with no queue in them.
+    @may_grow = @return_to == @max_limit
+  }
+}
+
+// Latency has moved, so what it was before is nothing to compare with.
+fn Estimate.restart_watch(edit self) {
+  @watch = Watch.new()
+  @probe = none
+  @return_to = 0
 }

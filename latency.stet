@@ -125,6 +125,9 @@ pub fn Round.new() -> Round { Round {} }
 // A round that can agree with the baseline as soon as if latency were even.
 pub fn Round.brief() -> Round { Round { is_brief: true } }
 
+// Allows for the slow requests that are left from a higher load before the round began.
+pub fn Round.allow_for_fall_from(edit self, load: Size) { @peak_load = max(@peak_load, load) }
+
 // Adds a success. If that completes the round, this returns its reading and starts another.
 pub fn Round.add(edit self, slowdown: F64, in_flight: Size, unevenness: F64 = 0.0) -> Reading? {
   @size += 1.0

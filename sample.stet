@@ -3,10 +3,13 @@
 
 must only panic explicitly
 
-import ./latency { to_micros, unless_slight, variance }
+import ./latency { to_micros, variance }
 
 // How many standard errors a comparison allows for luck.
 const luck_allowance = 1.5
+
+// The unevenness of latency that's anywhere within about half of its mean.
+const jitter = 0.1
 
 // Latencies in microseconds.
 type Tally { count: F64 = 0.0, sum: F64 = 0.0, square_sum: F64 = 0.0 }
@@ -41,12 +44,13 @@ pub fn Sample.size(self) -> F64 { @whole.count }
 pub fn Sample.unevenness_within_kinds(self) -> F64 {
   var total = 0.0
   for _, tally in @kinds { total += tally.count * tally.unevenness() }
-  unless_slight(total / @size())
+  total / @size()
 }
 
-// How much requests differ, whether within a kind or between kinds.
+// How much requests differ, whether within a kind or between kinds. It's 0 for mere jitter.
 pub fn Sample.unevenness(self) -> F64 {
-  max(@unevenness_within_kinds(), unless_slight(@whole.unevenness()))
+  unevenness = max(@unevenness_within_kinds(), @whole.unevenness())
+  if unevenness < jitter { 0.0 } else { unevenness }
 }
 
 // Whether latency is under `fraction` of what it was before, by more than luck would explain. Each

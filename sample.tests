@@ -31,6 +31,11 @@ test "requests that take no time are even, and never fall" {
   expect instant.unevenness() == 0.0 and not instant.is_below(instant, 0.8)
 }
 
+test "jitter of up to half the mean doesn't count as unevenness, but a few slow requests do" {
+  expect sample_of(List.filled_by(101, at => (0, 1, 5ms + at * 100us))).unevenness() == 0.0
+  expect sample_of([(0, 99, 2ms), (0, 1, 10ms)]).unevenness() > 0.0
+}
+
 test "unevenness between kinds counts, and a slow kind doesn't hide that of a quick one" {
   between = sample_of([(0, 990, 2ms), (1, 10, 2s)])
   expect between.unevenness_within_kinds() == 0.0 and 81.0 < between.unevenness() < 82.0
