@@ -1,22 +1,36 @@
 // Tries the heuristic on simulated services whose limit is at its maximum. Some are overloaded and
 // some are healthy, and only a probe can tell which.
 
-import adaptive { Bounds, Limiter, Permit }
+import adaptive { Bounds, Limiter, Permit, Share }
 
-// How long a worker takes. `uniform` is from half of its mean to 1.5 times it.
-type Work = constant(Duration) | uniform(Duration)
+// How long a worker takes. `uniform` is from half of its mean to 1.5 times it. With `cached`, one
+// request in so many takes the time that's given, and the others take 2 ms.
+type Work = constant(Duration) | uniform(Duration) | exponential(Duration) | cached(Int, Duration)
 
-// `greedy` callers take every permit that they can. `paced` ones drop a request that's refused.
-type Callers = greedy | paced(Duration)
+// `greedy` callers take every permit that they can, and `batched` ones do when none is in flight.
+// `paced` ones drop a request that's refused.
+type Callers = greedy | batched | paced(Duration)
 
-data Service { workers: Int, work: Work = :uniform(10ms), callers: Callers = :greedy }
-data Job { permit: Permit, number: Int, granted: MonotonicTime }
+// An export is 1,000 times the work.
+type Traffic = lookup | export
+
+data Service {
+  workers: Int,
+  work: Work = :uniform(10ms),
+  callers: Callers = :greedy,
+  exports_one_in: Int? = none,
+  failing_one_in: Int? = none,
+}
+
+data Job { permit: Permit, class: Traffic, number: Int, granted: MonotonicTime }
 data Running { job: Job, ends: MonotonicTime }
 
-// What happened in a run. `held` and `worked` add up the time of every permit and every worker.
+// What happened in a run. `offered`, `held` and `worked` add up the time of every permit within the
+// limit, every permit in use and every busy worker.
 type Report {
   lowest_limit: Int,
   span: Duration = 0s,
+  offered: Duration = 0s,
   held: Duration = 0s,
   worked: Duration = 0s,
   total_latency: Duration = 0s,
@@ -24,12 +38,14 @@ type Report {
   refused: Int = 0,
 }
 
+fn Report.mean_limit(self) -> F64 { @offered.float_seconds() / @span.float_seconds() }
+
 fn Report.in_flight(self) -> F64 { @held.float_seconds() / @span.float_seconds() }
 
 fn Report.busy_workers(self) -> F64 { @worked.float_seconds() / @span.float_seconds() }
 
 type World {
-  limiter: Limiter<Int>,
+  limiter: Limiter<Traffic>,
   service: Service,
   draw: Int,
   now: MonotonicTime = MonotonicTime.distant_past(),
@@ -41,7 +57,11 @@ type World {
 
 fn World.new(service: Service, seed: Int, min_limit: Int = 10, max_limit: Int = 100) -> World {
   bounds = Bounds { min: min_limit, max: max_limit, initial: max_limit }
-  World { limiter: Limiter.new(bounds), service, draw: seed }
+  World {
+    limiter: Limiter.new(bounds, [Share { class: Traffic.export, percent: 0 }]),
+    service,
+    draw: seed,
+  }
 }
 
 fn ends_first(a: Running, b: Running) -> Bool { (a.ends, a.job.number) < (b.ends, b.job.number) }
@@ -51,19 +71,28 @@ fn World.draw_work(edit self) -> Duration {
   match @service.work {
     :constant(work) => work
     :uniform(mean) => mean * (5000 + @draw % 10_001) / 10_000
+    :exponential(mean) => {
+      factor = -(F64(@draw) / 2147483647.0).ln()
+      Duration.from_float_seconds(mean.float_seconds() * factor) else panic("the work is finite")
+    }
+    :cached(one_in, miss) => if @draw % one_in == 0 { miss } else { 2ms }
   }
 }
 
+fn is_picked(number: Int, one_in: Int?) -> Bool { one_in is some(period) and number % period == 0 }
+
 // Queues one request, and returns whether it was admitted.
 fn World.offer(edit self) -> Bool {
-  permit = @limiter.acquire(0, @now) catch _ { return false }
-  @queue.push_back(Job { permit, number: @granted, granted: @now })
+  class: Traffic = if is_picked(@granted, @service.exports_one_in) { :export } else { :lookup }
+  permit = @limiter.acquire(class, @now) catch _ { return false }
+  @queue.push_back(Job { permit, class, number: @granted, granted: @now })
   @granted += 1
   true
 }
 
 fn World.wait_until(edit self, time: MonotonicTime, edit report: Report) {
   report.span += time - @now
+  report.offered += (time - @now) * @limiter.limit()
   report.held += (time - @now) * @limiter.in_flight()
   report.worked += (time - @now) * @running.size
   @now = time
@@ -71,12 +100,13 @@ fn World.wait_until(edit self, time: MonotonicTime, edit report: Report) {
 
 // Goes on to the next arrival or release, or to the deadline if that's no later.
 fn World.step(edit self, deadline: MonotonicTime, edit report: Report) {
-  if @service.callers is :greedy {
+  if @service.callers is :greedy or (@service.callers is :batched and @limiter.in_flight() == 0) {
     while @offer() {}
   }
 
   while @running.size < @service.workers and @queue.pop_front() is some(job) {
-    @running.push(Running { job, ends: @now + @draw_work() }, ends_first)
+    work = @draw_work() * if job.class is :export { 1000 } else { 1 }
+    @running.push(Running { job, ends: @now + work }, ends_first)
   }
 
   next = min(@running.peek()?.ends else deadline, deadline)
@@ -89,7 +119,8 @@ fn World.step(edit self, deadline: MonotonicTime, edit report: Report) {
 
   @wait_until(next, edit report)
   if next < deadline and @running.pop(ends_first) is some(done) {
-    @limiter.release(done.job.permit, @now, :succeeded)
+    has_failed = is_picked(done.job.number, @service.failing_one_in)
+    @limiter.release(done.job.permit, @now, if has_failed { :failed } else { :succeeded })
     report.ended += 1
     report.total_latency += @now - done.job.granted
     report.lowest_limit = min(report.lowest_limit, @limiter.limit())
@@ -185,4 +216,95 @@ test "an overload at the maximum is relieved within 50,000 successes, whenever i
   world.service = Service { workers, work: even_work(work_ms * 1ms, has_jitter) }
   _ = world.run(50_000)
   world.expect_relief()
+}
+
+test "an overloaded start is relieved within 50,000 successes with a larger maximum too" {
+  max_limit = each(1001, 2000, 5000)
+  workers = under_half(max_limit, each(1, 40, 100))
+  var world =
+    World.new(Service { workers, work: even_work(10ms, each(true, false)) }, 1, 1, max_limit)
+  _ = world.run(50_000)
+  world.expect_relief()
+}
+
+test "a failure now and then doesn't put off the probe" {
+  var world = World.new(Service { workers: 20, failing_one_in: each(300, 5000) }, each(1, 2, 3))
+  _ = world.run(50_000)
+  world.expect_relief()
+}
+
+test "an overload from batches is relieved" {
+  var world = World.new(Service { workers: 10, callers: :batched }, each(1, 2, 3))
+  _ = world.run(50_000)
+  report = world.run(30_000)
+  expect report.total_latency / report.ended < 20ms and report.busy_workers() > 7.0
+}
+
+test "an overload with uneven latency is relieved in the end" {
+  set_time_limit(120s)
+  work =
+    each(Work.exponential(10ms), Work.cached(2, 10ms), Work.cached(10, 200ms), Work.cached(100, 2s))
+  var world = World.new(Service { workers: each(5, 20, 45), work }, each(1, 2))
+  _ = world.run(400_000)
+  world.expect_relief(200_000)
+}
+
+// Expects a healthy service to keep over 97% of its permits through so many probes, up to the end
+// of the last. That's the moment when they've cost the most.
+fn World.expect_cheap_probes(edit self, probes: Int) {
+  max_limit = @limiter.max_limit()
+  var report = Report { lowest_limit: @limiter.limit() }
+  for _ in 0..probes {
+    for is_at_max in [true, false] {
+      while (@limiter.limit() == max_limit) == is_at_max {
+        expect report.ended < 5_000_000
+        @step(@now + 1h, edit report)
+      }
+    }
+  }
+
+  expect report.mean_limit() > 0.97 * F64(max_limit)
+}
+
+test "probes cost a healthy service with even latency less than 3%" (
+  max_limit: MaxLimit,
+  min_percent: Percent,
+  work_ms: WorkMs,
+  has_jitter: Bool,
+  is_batched: Bool,
+  seed: Seed,
+) {
+  set_time_limit(120s)
+  callers: Callers = if is_batched { :batched } else { :greedy }
+  service = Service { workers: max_limit, work: even_work(work_ms * 1ms, has_jitter), callers }
+  var world = World.new(service, seed, max((max_limit - 1) * min_percent / 100, 1), max_limit)
+  world.expect_cheap_probes(2)
+}
+
+test "an early probe is paid for by the end of the next" {
+  var world = World.new(Service { workers: 5000 }, 1, max_limit: each(1001, 5000))
+  world.expect_cheap_probes(2)
+}
+
+// Misses that all take the same time keep in step, so a sudden change of the limit starts waves.
+test "probes cost a healthy service with uneven latency less than 3%" {
+  set_time_limit(120s)
+  service = each(
+    Service { workers: 100, work: :exponential(10ms) },
+    Service { workers: 100, work: :cached(10, 200ms) },
+    Service { workers: 100, work: :cached(10, 200ms), callers: :batched },
+    Service { workers: 100, work: :cached(10, 200ms), callers: :paced(150us) },
+    Service { workers: 100, work: :cached(100, 200ms) },
+    Service { workers: 40, work: :cached(100, 2s) },
+    Service { workers: 40, exports_one_in: 100 },
+    Service { workers: 400, work: :cached(10, 200ms) },
+    Service { workers: 1000, work: :cached(2, 10ms) },
+    Service { workers: 1000, work: :cached(100, 8ms) },
+  )
+
+  // Learning has a cost of its own.
+  var world = World.new(service, each(1, 2), max_limit: service.workers)
+  _ = world.run(150_000)
+  expect world.limiter.limit() == service.workers
+  world.expect_cheap_probes(2)
 }
