@@ -211,3 +211,9 @@ test "spells that take the limit to its maximum with a queue in the baseline don
   ]
   expect_to_settle_after(spells, workers: 21, headroom: 5, spread: :uniform, seed: 30)
 }
+
+test "the stragglers of a slow spell don't leave a queue long after they've finished" {
+  set_time_limit(120s)
+  spells: List<(SpellMs, SpellSize)> = [(1, 1), (4394, 1000), (8083, 2477), (8989, 990)]
+  expect_to_settle_after(spells, workers: 98, headroom: 5, spread: :exponential, seed: 50_000)
+}
