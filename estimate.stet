@@ -173,7 +173,9 @@ fn Estimate.advance_probe(edit self, kind: Kind, latency: Duration, in_flight: S
     if probe.add(kind, latency, in_flight) { @conclude_probe(in_flight) }
   } else if @limit > @min_limit {
     is_full = @limit == @max_limit and in_flight >= @limit
-    if @watch.observe(kind, latency, is_full, @max_limit) is some(before) { @start_probe(before, in_flight) }
+    if @watch.observe(kind, latency, is_full, @max_limit) is some(before) {
+      @start_probe(before, in_flight)
+    }
   }
 }
 

@@ -47,3 +47,19 @@ test "unevenness outlasts a few even rounds, and is forgotten after many" {
   for _ in 0..60 { estimate.judge(reading(1.0)) }
   expect estimate.unevenness == 0.0
 }
+
+type Unevenness = Int where 0 <= it <= 1000
+type Load = Int where 1 <= it <= 100
+
+test "once latency has been even for a while, a climb is cut at once, however uneven it was" (
+  unevenness: Unevenness,
+  load: Load,
+) {
+  var estimate = starting_at(1000)
+  estimate.judge(reading(1.0, unevenness: F64(unevenness)))
+
+  // This allows for a baseline and a few rounds of the old length.
+  for _ in 0..50_000 + 500 * unevenness { estimate.note_success(0, 10ms, load, peers: load - 1) }
+  for _ in 0..200 { estimate.note_success(0, 20ms, load, peers: load - 1) }
+  expect estimate.limit < 1000
+}
