@@ -43,6 +43,7 @@
   that happens after each cut for latency. An overload just then ends the measurement early.
 - Unevenness is learned for the whole service and not for each class, so one uneven class lengthens
   the rounds and baselines of all. A single straggler doesn't count as unevenness.
+- Unevenness fades by 5% a round, or by half after one of 2,000 requests that shows under a tenth of it.
 - While the load is falling, a climb isn't confirmed until the round has twice as many requests as the
   load has fallen by, since those that are left to finish are the slow ones.
 - The round that a failure starts can raise the limit as soon as if latency were even.

@@ -25,6 +25,9 @@ const clear_change = 0.8
 // How much of the unevenness outlasts a more even round, which may just have had few slow requests.
 const unevenness_kept = 0.95
 
+// A round of this many requests can't lack slow ones by luck, if at least one in 100 is slow.
+const telling_size = 2000.0
+
 // Each Kind of request has its own baseline, so that a change in the mix doesn't look like
 // overload.
 pub type Estimate<Kind: Key + Copy + Owned> {
@@ -122,7 +125,7 @@ fn Estimate.judge(edit self, reading: Reading) {
     // A rise would fill the gap with a queue, which the baselines would then come down to meet.
     for _, edit baseline in @baselines { baseline.lower() }
   } else if reading.agrees() {
-    @unevenness = max(reading.unevenness, unless_slight(@unevenness * unevenness_kept))
+    @unevenness = max(reading.unevenness, unless_slight(faded(@unevenness, reading)))
     if before_cut is not none and @unevenness > 0.0 {
       // One round is too noisy to say if the baselines are off, and the queue is at its shortest.
       for _, edit baseline in @baselines { baseline.refine() }
@@ -140,6 +143,13 @@ fn Estimate.judge(edit self, reading: Reading) {
     @cut(reading)
     @is_repeat_cut = before_cut is not none
   }
+}
+
+// What's left of the unevenness after a round that agreed. The stragglers of a slow spell can make
+// rounds very long, so it has to go quickly once they're plainly gone.
+fn faded(unevenness: F64, reading: Reading) -> F64 {
+  is_gone = reading.size >= telling_size and reading.unevenness < unevenness / 10.0
+  unevenness * if is_gone { 0.5 } else { unevenness_kept }
 }
 
 // Whether the load really fell after a cut, and latency stayed about where it was. If the cause is

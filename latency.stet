@@ -91,10 +91,17 @@ pub fn Baseline.lower(edit self) {
   self = Baseline { usual: @usual, to_settle: settling_time * @average * F64(@peak_load) }
 }
 
-// What a round of requests showed. `error` is the standard error of the mean `slowdown`, and
+// What a round of `size` requests showed. `error` is the standard error of the mean `slowdown`, and
 // `load` is the mean number of requests in flight. A round that was too short for the unevenness
 // `is_rough`, since it may have held no slow request.
-pub data Reading { slowdown: F64, error: F64, load: F64, unevenness: F64, is_rough: Bool = false }
+pub data Reading {
+  slowdown: F64,
+  error: F64,
+  load: F64,
+  unevenness: F64,
+  size: F64 = 0.0,
+  is_rough: Bool = false,
+}
 
 // Whether latency is no higher than the baseline allows.
 pub fn Reading.agrees(self) -> Bool { @excess() <= 0.0 }
@@ -171,7 +178,7 @@ fn Round.reading(self, expected_unevenness: F64) -> Reading {
   unevenness = unless_slight(max(rest / scale, min(whole / scale, expected_unevenness)))
   error = (whole / (@size - 1.0)).sqrt()
   is_rough = @size < @least_size() * (1.0 + expected_unevenness)
-  Reading { slowdown, error, load: @load_sum / @size, unevenness, is_rough }
+  Reading { slowdown, error, load: @load_sum / @size, unevenness, size: @size, is_rough }
 }
 
 // Rounding can leave the variance of equal numbers just below 0.

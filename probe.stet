@@ -1,5 +1,5 @@
-// A queue that's in the baseline shows only when the load changes, and at the maximum the load can't
-// grow. So a probe lowers it, to see whether latency follows.
+// A queue that's in the baseline shows only when the load changes, and at the maximum the load
+// can't grow. So a probe lowers it, to see whether latency follows.
 
 must only panic explicitly
 
@@ -32,8 +32,8 @@ pub fn halved(limit: Int) -> Int {
   limit - limit / 2
 }
 
-// Half as many requests as the limit. If latency is uneven, enough more to outlast the slow ones, and
-// to hold about 150 of those.
+// Half as many requests as the limit. If latency is uneven, enough more to outlast the slow ones,
+// and to hold about 150 of those.
 fn probe_size(limit: Int, unevenness: F64) -> F64 {
   max(F64(limit) * (0.5 + uneven_span * unevenness), min_probe_size * (1.0 + unevenness))
 }
@@ -53,14 +53,14 @@ pub type Watch<Kind: Key + Copy + Owned> {
   window: Sample<Kind> = Sample.new(),
   unevenness: F64 = 0.0,  // Of the last whole window.
   until_lull: F64 = 0.0,  // This is 0 or less during a lull.
-  waited: F64 = 0.0,  // This is negative after a probe that came early.
+  waited: F64 = 0.0,      // This is negative after a probe that came early.
   has_probed: Bool = false,
 }
 
 pub fn Watch.new() -> Watch<Kind> { Watch {} }
 
-// Counts a success. `is_full` says that the limit was at its maximum, with every permit in use. If a
-// probe is due, this returns the latest latencies for it to compare with.
+// Counts a success. `is_full` says that the limit was at its maximum, with every permit in use. If
+// a probe is due, this returns the latest latencies for it to compare with.
 pub fn Watch.observe(
   edit self,
   kind: Kind,
@@ -71,7 +71,10 @@ pub fn Watch.observe(
   require max_limit >= 1
 
   if is_full {
-    if @until_lull <= 0.0 { self = Watch { waited: min(@waited, 0.0), has_probed: @has_probed } }
+    if @until_lull <= 0.0 {
+      self = Watch { waited: min(@waited, 0.0), has_probed: @has_probed }
+    }
+
     @until_lull = lull_fraction * @wait(max_limit)
   }
 
@@ -108,7 +111,12 @@ pub type Probe<Kind: Key + Copy + Owned> {
   last_load: Size = 0,
 }
 
-pub fn Probe.new(take before: Sample<Kind>, old_load: Size, old_limit: Int, new_limit: Int) -> Probe<Kind> {
+pub fn Probe.new(
+  take before: Sample<Kind>,
+  old_load: Size,
+  old_limit: Int,
+  new_limit: Int,
+) -> Probe<Kind> {
   size = probe_size(new_limit, before.unevenness())
   Probe { before, old_load, limit_ratio: F64(new_limit) / F64(old_limit), size }
 }
