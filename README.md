@@ -85,13 +85,14 @@ Here latency is even if it stays within about half of its mean, over all classes
 
 **When a probe comes.** The wait is counted in successes, from when callers take every permit at `max`. It
 starts again if they don't do so for a while, which for even latency is 3,000 successes, or ten times
-`max` if that's more. Callers who never take every permit meet no probe.
+`max` if that's more. Callers who never take every permit meet no probe, and nor do those whose `min` is
+their `max`.
 
 | Latency | Successes between probes, with a `max` of 100 | With a `max` of 1,000 |
 |-|-|-|
 | Even | 20,000 | 40,000 |
-| One slow request in ten | About 220,000 | About 5 million |
-| One in 100 | About 2 million | About 50 million |
+| One request in ten takes 100 times as long | About 220,000 | About 5 million |
+| One in 100 takes 1,000 times as long | About 2 million | About 50 million |
 
 A queue evens latency out, so an overloaded service waits less than a healthy one. With even latency and a
 `max` of up to 1,000, a stuck limit is corrected within 50,000 successes, however long a request takes.
@@ -189,17 +190,19 @@ takes to see a few hundred more. Any of these avoids that:
   nothing. Nor does a refused request.
 - None of the limiter's calls panics, except `acquire` after it has granted 2^63 - 1 permits.
 
-**These hold for your class type too.** `stet prove` checks them for the types that this project uses, and
-test/any_class.sh has them proved for a type of which nothing is known. To have your own release prove one
-again, put a claim on your function that calls the limiter, as test/importer.sh does.
+**These hold during a probe, and for your class type too.** `stet prove` checks them for the types that
+this project uses, and test/any_class.sh has them proved for a type of which nothing is known. To have your
+own release prove one again, put a claim on your function that calls the limiter, as test/importer.sh does.
 
 **Where the proofs stop.** They don't cover running out of memory, or out of stack while comparing a class
 whose type contains itself. They're about one call at a time, and rely on a shared port to keep calls
-apart. They don't say that latency ever moves the limit, or how far a failure does. That permit numbers
-haven't run out is checked at run time.
+apart. They don't say that latency or a probe ever moves the limit, or how far a failure does. That permit
+numbers haven't run out is checked at run time.
 
 **Only tested:** how the limit moves within those rules, including on a simulated service whose capacity
 and speed change, or that's sent batches; that uneven latency is hardly ever refused, with a `min` from 1 to 10 and with two
 classes that have shares; that learning ends within 150 + 1,000 / `min` times a slow request, for one
-class; that a climb in it is still cut, and a fall from 50 workers to 5 is met within 3 seconds; and use
-from several tasks and cores. The other times and rates above were measured once, and no test holds them.
+class; that a climb in it is still cut, and a fall from 50 workers to 5 is met within 3 seconds; when
+probes come; that they relieve an overload, within 50,000 successes if latency is even; that they cost
+less than 3%, for even latency and ten uneven services; and use from several tasks and cores.
+The other times and rates above were measured once, and no test holds them.

@@ -123,3 +123,10 @@ test "the slow end of a batch isn't a round by itself" {
   for _ in 51..98 { expect round.add(4.0, 50) is none }
   expect round.add(4.0, 50) is not none
 }
+
+test "a round can allow for a fall in load from before it began" {
+  var round = Round.new()
+  round.allow_for_fall_from(16)
+  for _ in 0..1080 { expect round.add(2.0, 1, unevenness: 9.0) is none }
+  expect round.add(2.0, 1, unevenness: 9.0) is not none
+}

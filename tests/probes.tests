@@ -227,6 +227,15 @@ test "an overloaded start is relieved within 50,000 successes with a larger maxi
   world.expect_relief()
 }
 
+// The baselines wait for the old latency to pass, which here takes a great many requests.
+test "an overload that's far quicker than the spell before it is relieved within 50,000 successes" {
+  var world = World.new(Service { workers: 100, work: :constant(10s) }, each(1, 2, 3))
+  _ = world.run(each(5000, 19_000, 20_200))
+  world.service = Service { workers: 20, work: :uniform(1ms) }
+  _ = world.run(50_000)
+  world.expect_relief()
+}
+
 test "a failure now and then doesn't put off the probe" {
   var world = World.new(Service { workers: 20, failing_one_in: each(300, 5000) }, each(1, 2, 3))
   _ = world.run(50_000)

@@ -174,6 +174,9 @@ fn expect_to_settle_after(
   report = world.run(Service { workers, spread }, 100_000)
   expect report.lowest_limit < workers * headroom
 
+  // A probe that led to nothing would pass that, so the limit has to stay down too.
+  expect report.load < 0.9 * F64(headroom)
+
   // With no jitter at all, the limit can repeat one cycle whose cuts never quite beat the baseline.
   if spread is not :constant { expect report.load < 2.0 }
 
