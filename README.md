@@ -102,9 +102,10 @@ A queue evens latency out, so an overloaded service waits less than a healthy on
 half of the permits are withheld for about 1.25 times `max` successes, or `max` + 150 if that's more.
 
 **With a `max` over 1,000,** even latency is probed every 40 times `max` successes, which is too late for
-the 50,000. So the first probe, and the first after latency has climbed or fallen, waits for only 10,000.
-That's in time for a `max` of up to about 5,000. The next waits longer to pay for it, so a run of under 40
-times `max` successes can lose more than 3%. An overload that begins with no change in latency has to wait.
+the 50,000. So the first probe, and the first after latency has climbed or fallen, waits for only 10,000,
+or twice `max` if that's more. That's in time for a `max` of up to about 5,000. The next waits longer to pay
+for it, so a run of under 40 times `max` successes can lose more than 3%. An overload that begins with no
+change in latency has to wait its turn.
 
 ### Queues that stay
 These are never corrected once they're in the baseline:

@@ -17,8 +17,8 @@ const wait_factor = 40.0
 // Callers have stopped taking every permit if this much of the wait passes without their doing so.
 const lull_fraction = 0.25
 
-// How many requests latency at the maximum is measured over.
-const window_size = 10_000.0
+// The fewest requests that latency at the maximum is measured over.
+const min_window_size = 10_000.0
 
 // Above this maximum, the wait would leave an overload for more than 50,000 successes. So the first
 // probe doesn't wait if latency is even, and the second makes up for that.
@@ -82,7 +82,9 @@ pub fn Watch.observe(
   @until_lull -= 1.0
   @waited += 1.0
   @window.add(kind, latency)
-  if not is_full or @window.size() < window_size { return none }
+
+  // Requests that start together finish from quickest to slowest, so a window spans whole waves.
+  if not is_full or @window.size() < max(min_window_size, 2.0 * F64(max_limit)) { return none }
 
   window = replace(edit @window, Sample.new())
   @unevenness = window.unevenness()

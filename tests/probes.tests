@@ -295,6 +295,13 @@ test "an early probe is paid for by the end of the next" {
   world.expect_cheap_probes(2)
 }
 
+test "a probe of a very large limit doesn't compare with just part of one wave of requests" {
+  set_time_limit(120s)
+  var world = World.new(Service { workers: 200_000 }, 1, max_limit: 200_000)
+  expect world.run(1_000_000).lowest_limit == 100_000
+  expect world.limiter.limit() == 200_000
+}
+
 // Misses that all take the same time keep in step, so a sudden change of the limit starts waves.
 test "probes cost a healthy service with uneven latency less than 3%" {
   set_time_limit(120s)
