@@ -1,17 +1,14 @@
 # Notes
 
 ## Open questions about the spec
-1. With a `max` over 1,000, which matters more: relief within 50,000 successes, or a cost under 3%? A
-   probe costs about `max` requests, so both can't always hold. Today the first probe comes early, and
-   later ones keep to the cost.
-2. Should a refusal for a reservation count as callers taking every permit? Today it doesn't, since idle
-   reservations count as unused. So a gateway whose reservations are never all filled is never probed.
+None.
 
 ## Rules that must always hold
 1. The limit stays within the bounds that I configured.
 2. The limit never rises while most permits sit unused. Idle reservations count as unused, so if idle
-   classes reserve more than half of the limit, the others alone can't keep it growing. The permit
-   that's being returned counts as in use, or a limit of 1 could never rise.
+   classes reserve more than half of the limit, the others alone can't keep it growing. So do the free
+   permits that a paced class can't take. The permit that's being returned counts as in use, or a
+   limit of 1 could never rise.
 3. A class within its reserved share is admitted whenever total capacity remains. Just after the limit
    changes, the reservations may not all fit. Classes within their share are then admitted first come,
    first served, and nobody is admitted beyond their share.
@@ -27,6 +24,11 @@
 10. A healthy service loses hardly anything to probes, and nothing if its callers never reach the limit.
 11. A probe keeps every other rule. It stays within the bounds, revokes no permit and respects the
     shares, and the limit doesn't come back up while most permits sit unused.
+12. A paced class is never granted a permit beyond its allowance. That rises above both 1 and its
+    reservation only when one of its own requests succeeds while it holds at least half of it.
+13. Pacing never refuses a class that's within its share, or one that isn't paced.
+14. With exports paced, a flood of long ones gets few checkouts refused, and exports still use most of
+    the service.
 
 ## Other rules
 - A request that's refused isn't queued, and teaches the limiter nothing.
@@ -51,3 +53,11 @@
 - Climbing latency cuts the limit even under light load. A service that has become slower for good is
   accepted only once the load has fallen, after at least two cuts or at the minimum, so some requests
   may be refused on the way.
+- A release frees its permit, moves the limit, applies cuts and reservations to the allowances, and only
+  then counts the success. A success that lowers its own class's allowance isn't counted.
+- A paced class's count starts again when it reaches the allowance, even if there's no room to grow, and
+  when the allowance falls or one of its own requests fails, even if that failure doesn't cut the limit.
+  Nothing else restarts it, so it outlasts a cut that spares the allowance, and a rise of the reservation.
+- Allowances are cut only if the limit really falls, so a failure at `min` cuts none.
+- A failure or a climb during a probe cuts allowances to their room under the lowered limit, and the
+  probe's end doesn't restore them.
