@@ -9,6 +9,7 @@ pub module
 must only panic explicitly
 
 import ./estimate { Estimate }
+import ./pace { Pace }
 
 // The right to run one request. It can be copied, since only its first release counts.
 //
@@ -27,8 +28,9 @@ pub type Outcome = succeeded | failed | ignored
 // The range that the limit stays in. It starts at `initial`, or else at `min`.
 pub data Bounds { min: Int, max: Int, initial: Int? = none }
 
-// Reserves a percentage of the limit for one class, rounded down to whole permits.
-pub data Share<Class> { class: Class, percent: Int }
+// Reserves a percentage of the limit for one class, rounded down to whole permits. A class that
+// `is_paced` is also held to an allowance, which it has to earn with its own successes.
+pub data Share<Class> { class: Class, percent: Int, is_paced: Bool = false }
 
 // Why a limiter couldn't be made.
 pub type SetupError = bad_bounds | negative_share | repeated_class | shares_over_100
@@ -45,13 +47,14 @@ SetupError is Shown {
 }
 
 // Why a request wasn't admitted.
-pub type Refusal = at_limit | reserved_for_others
+pub type Refusal = at_limit | reserved_for_others | at_allowance
 
 Refusal is Shown {
   fn text(self) -> Text {
     match self {
       :at_limit => "the concurrency limit has been reached"
       :reserved_for_others => "the remaining permits are reserved for other classes"
+      :at_allowance => "the class is paced, and already holds its allowance"
     }
   }
 }
@@ -59,13 +62,14 @@ Refusal is Shown {
 type Percent = Int where 0 <= it <= 100
 
 // What's kept for each class that has a share.
-type Lane { percent: Percent, held: Size = 0 }
+type Lane { percent: Percent, held: Size = 0, pace: Pace? }
 
 // Keep one in a variable, or make a port from it for tasks or cores to share. Class is your own
 // type.
 pub port type Limiter<Class: Key + Copy + Owned> {
   estimate: Estimate<Class?>,  // The classes that have no share count as one kind, none.
   lanes: Map<Class, Lane>,
+  paced_count: Size,  // How many of the lanes are paced.
   holders: Map<Permit, Class> = Map(),  // The permits that are in flight.
   next_number: Int = 0,
   first_since_backoff: Int = 0,  // Permits numbered below this predate the last cut for a failure.
@@ -136,30 +140,35 @@ pub fn Limiter.new(bounds: Bounds, shares: [Share<Class>] = []) -> Limiter<Class
     if share.percent < 0 { fail :negative_share }
     if lanes.has(share.class) { fail :repeated_class }
     if share.percent > unreserved { fail :shares_over_100 }
-    lanes[share.class] = Lane { percent: share.percent }
+    pace: Pace? = if share.is_paced { Pace.new(bounds.min) } else { none }
+    lanes[share.class] = Lane { percent: share.percent, pace }
     unreserved -= share.percent
   }
 
-  Limiter { estimate: Estimate.new(bounds.min, bounds.max, initial), lanes }
+  cover_reservations(edit lanes, initial)
+  paced_count = lanes.count((_, lane) => lane.pace is not none)
+  Limiter { estimate: Estimate.new(bounds.min, bounds.max, initial), lanes, paced_count }
 }
 
 // Grants a permit for one request, or fails at once. Release every permit that you're granted.
 pub fn Limiter.acquire(edit self, class: Class, now: MonotonicTime) -> Permit fails Refusal {
   spec before = old self
   spec has_room = before.in_flight() < before.limit()
+  spec is_within_share = before.held_by(class) < before.reserved_for(class)
+  spec has_permit = has_room and (is_within_share or before.in_flight() + before.owed() < before.limit())
+  spec is_at_allowance = before.allowance_for(class) is some(most) and before.held_by(class) >= most
 
   claim never panics except [out_of_permit_numbers]
 
-  // A class within its share only needs a free permit. Any other needs one that isn't reserved.
-  claim succeeds
-    == (has_room
-      and (before.held_by(class) < before.reserved_for(class)
-        or before.in_flight() + before.owed() < before.limit()))
+  // A class within its share only needs a free permit. Any other needs one that isn't reserved, and
+  // if it's paced, to hold less than its allowance.
+  claim succeeds == (has_permit and (is_within_share or not is_at_allowance))
 
-  // A refusal blames the limit exactly when that's been reached.
-  claim if fails {
-    if has_room { fails :reserved_for_others } else { fails :at_limit }
-  }
+  // A refusal blames the limit exactly when that's been reached, and the allowance only if nothing
+  // else is in the way.
+  claim (fails :at_limit) == not has_room
+  claim (fails :reserved_for_others) == (has_room and not has_permit)
+  claim (fails :at_allowance) == (has_permit and is_at_allowance)
 
   claim if succeeds { @is_held(result) and not before.is_held(result) }
   claim if succeeds { @in_flight() == before.in_flight() + 1 } else { identical(self, before) }
@@ -191,9 +200,13 @@ fn out_of_permit_numbers() -> never { panic("a limiter can't grant more than 2^6
 
 fn Limiter.refusal(self, class: Class) -> Refusal? {
   if @in_flight() >= @limit() { return :at_limit }
-  if @lanes.get(class) is some(lane) and lane.unused(@limit()) > 0 { return none }
-  if @has_unreserved_permit() { none } else { :reserved_for_others }
+  lane = @lanes.get(class)
+  if lane is some(own) and own.unused(@limit()) > 0 { return none }
+  if not @has_unreserved_permit() { return :reserved_for_others }
+  if lane is some(own) and own.is_at_allowance() { :at_allowance } else { none }
 }
+
+fn Lane.is_at_allowance(self) -> Bool { @pace is some(pace) and @held >= pace.allowance }
 
 // Whether a permit would still be free if every class filled its reservation.
 fn Limiter.has_unreserved_permit(self) -> Bool {
@@ -277,7 +290,11 @@ fn Limiter.learn_from_success(edit self, class: Class, latency: Duration, in_fli
   if latency < 0s { return }
   held = @lanes.get(class)?.held
   kind: Class? = if held is none { none } else { class }
+  limit = @limit()
   @estimate.note_success(kind, latency, in_flight, peers: held else @in_flight())
+  if @paced_count == 0 { return }
+
+  if @estimate.limit > limit { cover_reservations(edit @lanes, @estimate.limit) }
 }
 
 // Requests that were running together usually fail for one reason, so they share one cut.
@@ -286,6 +303,16 @@ fn Limiter.learn_from_failure(edit self, permit: Permit) {
   if permit.number < @first_since_backoff { return }
   @estimate.back_off()
   @first_since_backoff = @next_number
+}
+
+// Raises each allowance that's below its class's reservation.
+fn cover_reservations<Class: Key + Copy + Owned>(edit lanes: Map<Class, Lane>, limit: Int) {
+  require limit >= 0
+
+  for _, edit lane in lanes {
+    reserved = lane.reserved(limit)
+    if edit lane.pace is some(pace) { pace.cover(reserved) }
+  }
 }
 
 // How many permits may be in flight at once. Just after a cut, more than this may still be.
@@ -311,6 +338,10 @@ pub fn Limiter.reserved_for(self, class: Class) -> Int {
 
   if @lanes.get(class) is some(lane) { lane.reserved(@limit()) } else { 0 }
 }
+
+// The most permits that a paced class may hold, or none for any other class. Just after a cut, it
+// may still hold more.
+pub fn Limiter.allowance_for(self, class: Class) -> Int? { @lanes.get(class)?.pace?.allowance }
 
 // The claims are written in terms of these definitions, which are never compiled.
 
