@@ -69,7 +69,7 @@ type Lane { percent: Percent, held: Size = 0, pace: Pace? }
 pub port type Limiter<Class: Key + Copy + Owned> {
   estimate: Estimate<Class?>,  // The classes that have no share count as one kind, none.
   lanes: Map<Class, Lane>,
-  paced_count: Size,  // How many of the lanes are paced.
+  paced_count: Size,                    // How many of the lanes are paced.
   holders: Map<Permit, Class> = Map(),  // The permits that are in flight.
   next_number: Int = 0,
   first_since_backoff: Int = 0,  // Permits numbered below this predate the last cut for a failure.
@@ -155,7 +155,8 @@ pub fn Limiter.acquire(edit self, class: Class, now: MonotonicTime) -> Permit fa
   spec before = old self
   spec has_room = before.in_flight() < before.limit()
   spec is_within_share = before.held_by(class) < before.reserved_for(class)
-  spec has_permit = has_room and (is_within_share or before.in_flight() + before.owed() < before.limit())
+  spec has_permit =
+    has_room and (is_within_share or before.in_flight() + before.owed() < before.limit())
   spec is_at_allowance = before.allowance_for(class) is some(most) and before.held_by(class) >= most
 
   claim never panics except [out_of_permit_numbers]
@@ -278,7 +279,7 @@ pub fn Limiter.release(
   if edit @lanes.get(class) is some(lane) { lane.held -= 1 }
   match outcome {
     :succeeded => @learn_from_success(class, now - permit.granted_at, in_flight)
-    :failed => @learn_from_failure(permit)
+    :failed => @learn_from_failure(class, permit)
     :ignored => {}
   }
 
@@ -295,10 +296,22 @@ fn Limiter.learn_from_success(edit self, class: Class, latency: Duration, in_fli
   if @paced_count == 0 { return }
 
   if @estimate.limit > limit { cover_reservations(edit @lanes, @estimate.limit) }
+  @count_success(class)
+}
+
+// Counts a success toward its class's allowance, once its permit has been freed.
+fn Limiter.count_success(edit self, class: Class) {
+  edit lane = @lanes.get(class) else return
+  edit pace = lane.pace else return
+  if not pace.count_success(held: lane.held + 1) { return }
+
+  room = Pool.new(@lanes, @limit(), @paced_count).room_for(@lanes[class])
+  if edit @lanes[class].pace is some(earner) { earner.grow(room) }
 }
 
 // Requests that were running together usually fail for one reason, so they share one cut.
-fn Limiter.learn_from_failure(edit self, permit: Permit) {
+fn Limiter.learn_from_failure(edit self, class: Class, permit: Permit) {
+  if edit @lanes.get(class) is some(lane) and edit lane.pace is some(pace) { pace.note_failure() }
   @estimate.note_failure()
   if permit.number < @first_since_backoff { return }
   @estimate.back_off()
@@ -313,6 +326,37 @@ fn cover_reservations<Class: Key + Copy + Owned>(edit lanes: Map<Class, Lane>, l
     reserved = lane.reserved(limit)
     if edit lane.pace is some(pace) { pace.cover(reserved) }
   }
+}
+
+// The permits that nobody has reserved. The paced classes have `borrowed` some by holding more than
+// their reservations, and after a cut that may be more than there are.
+type Pool { limit: Int, unreserved: Int, even_part: Int, borrowed: i128 }
+
+fn Pool.new<Class: Key + Copy + Owned>(
+  lanes: Map<Class, Lane>,
+  limit: Int,
+  paced_count: Size,
+) -> Pool {
+  var unreserved = limit, borrowed: i128 = 0
+  for _, lane in lanes {
+    unreserved -= lane.reserved(limit)
+    borrowed += lane.borrowed(limit)
+  }
+
+  Pool { limit, unreserved, even_part: unreserved / paced_count, borrowed }
+}
+
+// A paced class has room for its reservation, and for what the other paced classes leave of the
+// pool, or an even part of it if that's more.
+fn Pool.room_for(self, lane: Lane) -> Int {
+  left = @unreserved - (@borrowed - lane.borrowed(@limit))
+  lane.reserved(@limit) + Int(max(left, @even_part))
+}
+
+fn Lane.borrowed(self, limit: Int) -> Int {
+  require limit >= 0
+
+  if @pace is none { 0 } else { max(@held - @reserved(limit), 0) }
 }
 
 // How many permits may be in flight at once. Just after a cut, more than this may still be.

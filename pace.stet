@@ -3,8 +3,8 @@
 
 must only panic explicitly
 
-// The most permits that one paced class may hold.
-pub type Pace { pub readonly allowance: Int } where allowance >= 1
+// The most permits that one paced class may hold, and its successes toward the next rise.
+pub type Pace { pub readonly allowance: Int, successes: Int = 0 } where 0 <= successes < allowance
 
 pub fn Pace.new(allowance: Int) -> Pace {
   require allowance >= 1
@@ -14,3 +14,17 @@ pub fn Pace.new(allowance: Int) -> Pace {
 
 // Keeps the allowance at least as large as the class's reservation.
 pub fn Pace.cover(edit self, reserved: Int) { @allowance = max(@allowance, reserved) }
+
+// Counts a success, and returns whether that earns a rise. `held` includes that request.
+pub fn Pace.count_success(edit self, held: Size) -> Bool {
+  // A class that holds far fewer, or more, shows nothing about whether this allowance is safe.
+  if not held <= @allowance <= 2 * held { return false }
+  @successes = if @successes + 1 < @allowance { @successes + 1 } else { 0 }
+  @successes == 0
+}
+
+pub fn Pace.note_failure(edit self) { @successes = 0 }
+
+pub fn Pace.grow(edit self, room: Int) {
+  if @allowance < room { @allowance += min(@allowance.isqrt(), room - @allowance) }
+}
