@@ -292,10 +292,16 @@ fn Limiter.learn_from_success(edit self, class: Class, latency: Duration, in_fli
   held = @lanes.get(class)?.held
   kind: Class? = if held is none { none } else { class }
   limit = @limit()
-  @estimate.note_success(kind, latency, in_flight, peers: held else @in_flight())
+  is_cut = @estimate.note_success(kind, latency, in_flight, peers: held else @in_flight())
   if @paced_count == 0 { return }
 
   if @estimate.limit > limit { cover_reservations(edit @lanes, @estimate.limit) }
+  if is_cut {
+    allowance = @allowance_for(class)
+    @cut_allowances()
+    if @allowance_for(class) != allowance { return }
+  }
+
   @count_success(class)
 }
 
@@ -314,8 +320,19 @@ fn Limiter.learn_from_failure(edit self, class: Class, permit: Permit) {
   if edit @lanes.get(class) is some(lane) and edit lane.pace is some(pace) { pace.note_failure() }
   @estimate.note_failure()
   if permit.number < @first_since_backoff { return }
+  limit = @limit()
   @estimate.back_off()
   @first_since_backoff = @next_number
+  if @paced_count > 0 and @limit() < limit { @cut_allowances() }
+}
+
+// Lowers each allowance that's above its class's room.
+fn Limiter.cut_allowances(edit self) {
+  pool = Pool.new(@lanes, @limit(), @paced_count)
+  for _, edit lane in @lanes {
+    room = pool.room_for(lane)
+    if edit lane.pace is some(pace) { pace.cut(room) }
+  }
 }
 
 // Raises each allowance that's below its class's reservation.

@@ -53,14 +53,15 @@ pub fn Estimate.new(min_limit: Int, max_limit: Int, limit: Int) -> Estimate<Kind
 }
 
 // Learns from a request that succeeded. `in_flight` includes that request, and `peers` is the most
-// others of its kind that may be among them.
+// others of its kind that may be among them. This returns whether latency cut the limit, which a
+// probe doesn't count as.
 pub fn Estimate.note_success(
   edit self,
   kind: Kind,
   latency: Duration,
   in_flight: Size,
   peers: Size,
-) {
+) -> ignorable Bool {
   claim if @limit > old @limit { 2 * in_flight >= old @limit }
   claim @min_limit == old @min_limit and @max_limit == old @max_limit
 
@@ -68,13 +69,17 @@ pub fn Estimate.note_success(
   // were running at a cut show the load from before it.
   to_skip = @to_skip else in_flight
   @to_skip = max(to_skip - 1, 0)
+  var is_cut = false
   if to_skip == 0 {
+    limit = @limit
     if @measure(kind, latency, in_flight, peers) is some(reading) { @judge(reading) }
+    is_cut = @limit < limit
     @advance_probe(kind, latency, in_flight)
   }
 
   // The rise waits for a busy moment, since a round may well end at the quiet end of a batch.
   if @may_grow and in_flight >= @limit - in_flight { @grow() }
+  is_cut
 }
 
 // Forgets the successes that were leading up to a rise. The next round is brief, since a long one

@@ -15,6 +15,12 @@ pub fn Pace.new(allowance: Int) -> Pace {
 // Keeps the allowance at least as large as the class's reservation.
 pub fn Pace.cover(edit self, reserved: Int) { @allowance = max(@allowance, reserved) }
 
+// Lowers the allowance if it's above the room, though never below 1.
+pub fn Pace.cut(edit self, room: Int) {
+  most = max(room, 1)
+  if @allowance > most { self = Pace.new(most) }
+}
+
 // Counts a success, and returns whether that earns a rise. `held` includes that request.
 pub fn Pace.count_success(edit self, held: Size) -> Bool {
   // A class that holds far fewer, or more, shows nothing about whether this allowance is safe.

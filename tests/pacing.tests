@@ -181,3 +181,112 @@ test "a paced class that comes second can still earn an even part" {
   gateway.serve(:export, 1000)
   expect gateway.allowance() == 35
 }
+
+// Grants a checkout, which then fails.
+fn Gateway.fail_checkout(edit self) {
+  expect @top_up(:checkout, 1) == 1
+  @finish(:checkout, :failed)
+}
+
+fn Gateway.ignore_all(edit self, class: Traffic) {
+  while not @held[class].is_empty() { @finish(class, :ignored) }
+}
+
+test "a cut lowers the allowance to the room, and only the class itself can earn that back" {
+  var gateway = Gateway.new()
+  gateway.serve(:export, 1000)
+  expect gateway.top_up(:export) == 70
+  for (limit, allowance) in [(90, 63), (81, 57)] {
+    gateway.fail_checkout()
+    expect gateway.limiter.limit() == limit and gateway.allowance() == allowance
+  }
+
+  expect gateway.limiter.in_flight() == 70
+  gateway.serve(:checkout, 1000, kept_at: 1)
+  expect gateway.limiter.limit() == 100 and gateway.allowance() == 57
+  for _ in 0..13 { gateway.finish(:export) }
+  expect gateway.limiter.acquire(:export, start) fails :at_allowance
+  gateway.expect_growth(57, next: 64, kept_at: 57)
+}
+
+test "a cut leaves an allowance of 1 where there's no room at all" {
+  var gateway = Gateway.new(checkouts: 100)
+  gateway.fail_checkout()
+  expect gateway.allowance() == 1
+  expect gateway.limiter.acquire(:export, start) fails :reserved_for_others
+}
+
+test "a cut leaves each paced class what the others don't hold, or an even part" {
+  var gateway = Gateway.with_reports(Bounds { ..usual_bounds, min: 60 })
+  expect gateway.allowance(:export) == 60 and gateway.allowance(:report) == 60
+  expect gateway.top_up(:export, 50) == 50 and gateway.top_up(:report, 10) == 10
+  gateway.fail_checkout()
+  expect gateway.limiter.limit() == 90
+  expect gateway.allowance(:export) == 53 and gateway.allowance(:report) == 31
+}
+
+test "the permit that causes a cut is freed before the room is worked out" {
+  var gateway = Gateway.with_reports(Bounds { ..usual_bounds, min: 60 })
+  gateway.top_up(:report, 10)
+  gateway.finish(:report, :failed)
+  expect gateway.allowance(:export) == 54
+}
+
+test "a failure that can't lower the limit lowers no allowance" {
+  var gateway = Gateway.new(Bounds { min: 10, max: 100 })
+  gateway.fail_checkout()
+  expect gateway.allowance() == 10
+}
+
+// Has slow exports succeed until that cuts the limit.
+fn Gateway.slow_down(edit self, kept_at: Int) {
+  limit = @limiter.limit()
+  while @limiter.limit() == limit {
+    @top_up(:export, kept_at)
+    @finish(:export, latency: 1s)
+  }
+}
+
+test "a success that lowers its own allowance isn't counted" {
+  var gateway = Gateway.new(checkouts: 0)
+  gateway.serve(:export, 2000)
+  gateway.ignore_all(:export)
+  gateway.slow_down(kept_at: 30)
+  expect gateway.limiter.limit() == 40 and gateway.allowance() == 40
+
+  // Checkouts make room again, which leaves the exports' count alone.
+  gateway.serve(:checkout, 2000)
+  gateway.ignore_all(:checkout)
+  gateway.expect_growth(40, next: 46, kept_at: 30)
+}
+
+// Exports alone, which have earned the whole limit and have just met their first probe.
+fn Gateway.probing() -> Gateway {
+  var gateway = Gateway.new(checkouts: 0)
+  while gateway.limiter.limit() == 100 { gateway.serve(:export, 1) }
+  expect gateway.limiter.limit() == 50 and gateway.allowance() == 100
+  gateway
+}
+
+test "a probe lowers no allowance" {
+  var gateway = Gateway.probing()
+
+  // The 100 that were in flight go unmeasured, and the probe then measures 150.
+  gateway.expect_growth(250, next: 100)
+  expect gateway.top_up(:export) == 100
+}
+
+test "a failure or a climb during a probe is a cut like any other" {
+  var gateway = Gateway.probing()
+  gateway.serve(:export, 100)
+  if each(true, false) { gateway.finish(:export, :failed) } else { gateway.slow_down(50) }
+  expect gateway.allowance() == gateway.limiter.limit() < 50
+}
+
+test "the largest limit can be paced and cut" {
+  most = Int.max_value()
+  var gateway = Gateway.with_reports(Bounds { min: most - 1, max: most, initial: most })
+  gateway.top_up(:report, 5)
+  gateway.fail_checkout()
+  expect gateway.allowance() == most - 1 - gateway.limiter.reserved_for(:checkout) - 5
+}
