@@ -353,3 +353,10 @@ test "misses that are too rare to learn cost nothing if they're released as igno
   _ = world.arrive(cache, 20s)
   expect world.arrive(cache, 100s) == 0 and world.cuts == 0
 }
+
+test "a paced class with a cache has hardly any requests refused, once it has earned its allowance" {
+  shares = [Share { class: Traffic.lookup, percent: 0, is_paced: true }]
+  var world = World.new(each(1, 2, 3), shares: shares)
+  _ = world.arrive(usual_cache, 20s)
+  expect world.arrive(usual_cache, 100s) < 1000
+}
