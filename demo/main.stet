@@ -51,7 +51,7 @@ fn run_clients(count: Int, class: Traffic, workers: Int) -> Text {
 fn main() {
   shares: List<Share<Traffic>> = [
     Share { class: :checkout, percent: 25 },
-    Share { class: :bulk_export, percent: 0 },
+    Share { class: :bulk_export, percent: 0, is_paced: true },
   ]
   with Gate = Limiter<Traffic>.new(Bounds { min: 8, max: 200 }, shares) {
     for workers in [40, 10, 40] {

@@ -36,6 +36,21 @@ test "when cores race to release one permit, one of them does" {
   })
 }
 
+test "cores that race can't take a paced class beyond its allowance, or count a success twice" {
+  shares = [Share { class: Traffic.bulk, percent: 0, is_paced: true }]
+  simulate(
+    only: [],
+    () => with Gate = Limiter<Traffic>.new(Bounds { min: 2, max: 9, initial: 9 }, shares) {
+      permits = cores.map([1, 2, 3, 4], _ => ask(:bulk)).filter_map(permit => permit)
+      expect permits.size == 2
+      for (permit, allowance) in [(permits[0], 2), (permits[1], 3)] {
+        _ = cores.map([1, 2], _ => Gate.release(permit, Clock.monotonic(), :succeeded))
+        expect Gate.allowance_for(:bulk) == allowance
+      }
+    },
+  )
+}
+
 unique type Held { permit: Permit } cleanup abandon(permit)
 
 fn abandon(permit: Permit) { _ = Gate.release(permit, Clock.monotonic(), :ignored) }
