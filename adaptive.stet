@@ -62,7 +62,7 @@ Refusal is Shown {
 type Percent = Int where 0 <= it <= 100
 
 // What's kept for each class that has a share.
-type Lane { percent: Percent, held: Size = 0, pace: Pace? }
+type Lane { percent: Percent, held: Size = 0, pace: Pace? = none }
 
 // Keep one in a variable, or make a port from it for tasks or cores to share. Class is your own
 // type.
@@ -78,6 +78,8 @@ pub port type Limiter<Class: Key + Copy + Owned> {
   claim @first_since_backoff <= @next_number
   claim every class, lane in @lanes { lane.held == @holders.values().count(each => each == class) }
   claim @lanes.values().sum(lane => lane.percent) <= 100
+  claim @paced_count == @lanes.values().count(lane => lane.pace is not none)
+  claim every _, lane in @lanes { lane.covers_reservation(@limit()) }
   claim 1 <= @min_limit() <= @limit() <= @max_limit()
   claim every pub method {
     @min_limit() == old @min_limit()
@@ -125,6 +127,25 @@ pub fn Limiter.new(bounds: Bounds, shares: [Share<Class>] = []) -> Limiter<Class
     }
   }
 
+  // Just the classes that are marked have an allowance, and the initial limit only affects it
+  // through the reservation.
+  claim if succeeds {
+    every share in shares {
+      result.allowance_for(share.class)
+        == if share.is_paced {
+          some(max(bounds.min, result.reserved_for(share.class)))
+        } else {
+          none
+        }
+    }
+  }
+
+  claim if succeeds {
+    every class: Class {
+      result.allowance_for(class) is none or any share in shares { share.class == class }
+    }
+  }
+
   initial = bounds.initial else bounds.min
   if not 1 <= bounds.min <= initial <= bounds.max { fail :bad_bounds }
 
@@ -132,6 +153,12 @@ pub fn Limiter.new(bounds: Bounds, shares: [Share<Class>] = []) -> Limiter<Class
   for at, share in shares {
     invariant lanes.values().sum(lane => lane.percent) == 100 - unreserved
     invariant every done in shares[..at] { lanes.get(done.class)?.percent == done.percent }
+    invariant every _, lane in lanes { lane.covers_reservation(initial) }
+    invariant every done in shares[..at] {
+      lanes.get(done.class)?.pace?.allowance
+        == if done.is_paced { some(max(bounds.min, initial * done.percent / 100)) } else { none }
+    }
+
     invariant total_percent(shares[..at]) == 100 - unreserved
     invariant every class, _ in lanes {
       any earlier in 0..at { shares[earlier].class == class }
@@ -140,12 +167,15 @@ pub fn Limiter.new(bounds: Bounds, shares: [Share<Class>] = []) -> Limiter<Class
     if share.percent < 0 { fail :negative_share }
     if lanes.has(share.class) { fail :repeated_class }
     if share.percent > unreserved { fail :shares_over_100 }
-    pace: Pace? = if share.is_paced { Pace.new(bounds.min) } else { none }
-    lanes[share.class] = Lane { percent: share.percent, pace }
+    var lane = Lane { percent: share.percent }
+    if share.is_paced {
+      lane.pace = Pace.new(max(bounds.min, lane.reserved(initial)))
+    }
+
+    lanes[share.class] = lane
     unreserved -= share.percent
   }
 
-  cover_reservations(edit lanes, initial)
   paced_count = lanes.count((_, lane) => lane.pace is not none)
   Limiter { estimate: Estimate.new(bounds.min, bounds.max, initial), lanes, paced_count }
 }
@@ -171,6 +201,9 @@ pub fn Limiter.acquire(edit self, class: Class, now: MonotonicTime) -> Permit fa
   claim (fails :reserved_for_others) == (has_room and not has_permit)
   claim (fails :at_allowance) == (has_permit and is_at_allowance)
 
+  // Pacing never refuses a class that isn't paced, or one that's within its share.
+  claim if fails :at_allowance { @is_paced(class) and not is_within_share }
+
   claim if succeeds { @is_held(result) and not before.is_held(result) }
   claim if succeeds { @in_flight() == before.in_flight() + 1 } else { identical(self, before) }
 
@@ -180,6 +213,10 @@ pub fn Limiter.acquire(edit self, class: Class, now: MonotonicTime) -> Permit fa
 
   claim if succeeds { @held_by(class) == before.held_by(class) + 1 }
   claim @limit() == before.limit()
+
+  // No allowance moves, and no permit is granted beyond one.
+  claim every each: Class { @allowance_for(each) == before.allowance_for(each) }
+  claim if succeeds and @allowance_for(class) is some(most) { @held_by(class) <= most }
 
   // No other permit is granted, revoked or moved to another class.
   claim every other: Permit {
@@ -274,6 +311,28 @@ pub fn Limiter.release(
 
   claim if outcome is :ignored { identical(@estimate, old @estimate) }
 
+  // An allowance rises above its reservation only when a request of its own succeeds, with at least
+  // half of it in use. It then stays within the room.
+  claim every class: Class {
+    if (old self).allowance_for(class) is some(before)
+        and @allowance_for(class) is some(after)
+        and after > max(before, @reserved_for(class)) {
+      (old self).class_of(permit) == some(class)
+        and outcome is :succeeded
+        and 2 * (old self).held_by(class) >= before
+        and after <= @room_for(class)
+    }
+  }
+
+  // An allowance falls only with the limit, and then to its room. It always does so for a failure.
+  claim every class: Class {
+    if (old self).allowance_for(class) is some(before)
+        and @allowance_for(class) is some(after)
+        and (after < before or (outcome is :failed and @limit() < old @limit())) {
+      @limit() < old @limit() and after == max(min(before, @room_for(class)), 1)
+    }
+  }
+
   in_flight = @in_flight()
   class = @holders.swap_remove(permit) else return false
   if edit @lanes.get(class) is some(lane) { lane.held -= 1 }
@@ -287,6 +346,20 @@ pub fn Limiter.release(
 }
 
 fn Limiter.learn_from_success(edit self, class: Class, latency: Duration, in_flight: Size) {
+  claim @min_limit() == old @min_limit() and @max_limit() == old @max_limit()
+  claim if @limit() > old @limit() { 2 * in_flight >= old @limit() }
+  claim if @limit() == old @limit() { @owed() == old @owed() }
+  claim every each: Class { @lanes.has(each) == (old @lanes).has(each) }
+  claim every each, lane in @lanes {
+    lane.follows_success(
+      (old @lanes)[each],
+      @room_for(each),
+      @limit(),
+      has_fallen: @limit() < old @limit(),
+      is_own: each == class,
+    )
+  }
+
   // The caller's times are out of order, so the real latency is unknown.
   if latency < 0s { return }
   held = @lanes.get(class)?.held
@@ -295,53 +368,119 @@ fn Limiter.learn_from_success(edit self, class: Class, latency: Duration, in_fli
   is_cut = @estimate.note_success(kind, latency, in_flight, peers: held else @in_flight())
   if @paced_count == 0 { return }
 
-  if @estimate.limit > limit { cover_reservations(edit @lanes, @estimate.limit) }
-  if is_cut {
-    allowance = @allowance_for(class)
-    @cut_allowances()
-    if @allowance_for(class) != allowance { return }
+  if @estimate.limit != limit {
+    allowance = @lanes.get(class)?.pace?.allowance
+    adjust_allowances(edit @lanes, @estimate.limit, @paced_count, is_cut)
+    if is_cut and @allowance_for(class) != allowance { return }
   }
 
+  prove every each, lane in @lanes {
+    lane.follows_success(
+      (old @lanes)[each],
+      @room_for(each),
+      @limit(),
+      has_fallen: is_cut,
+      is_own: false,
+    )
+  }
+
+  prove @allowance_for(class) is none
+    or (@allowance_for(class) else 0) >= ((old self).allowance_for(class) else 0)
   @count_success(class)
 }
 
 // Counts a success toward its class's allowance, once its permit has been freed.
 fn Limiter.count_success(edit self, class: Class) {
-  edit lane = @lanes.get(class) else return
-  edit pace = lane.pace else return
-  if not pace.count_success(held: lane.held + 1) { return }
+  claim totals_match(@lanes.values(), old @lanes.values(), @limit()) and @owed() == old @owed()
+  claim every other: Class {
+    other == class or @lanes.get(other) == (old @lanes).get(other)
+  }
 
-  room = Pool.new(@lanes, @limit(), @paced_count).room_for(@lanes[class])
-  if edit @lanes[class].pace is some(earner) { earner.grow(room) }
+  claim @lanes.has(class) == (old @lanes).has(class)
+  claim every each: Class { @room_for(each) == (old self).room_for(each) }
+  claim if (old @lanes).get(class) is some(before) {
+    @lanes[class].is_grown(before, (old self).room_for(class))
+  }
+
+  lane = @lanes.get(class) else return
+  var pace = lane.pace else return
+  if pace.count_success(held: lane.held + 1) {
+    room = Pool.new(@lanes, @limit(), @paced_count).room_for(lane)
+    prove room == @room_for(class)
+    pace.grow(room)
+  }
+
+  @lanes[class].pace = pace
 }
 
 // Requests that were running together usually fail for one reason, so they share one cut.
 fn Limiter.learn_from_failure(edit self, class: Class, permit: Permit) {
+  claim @min_limit() == old @min_limit() and @max_limit() == old @max_limit()
+  claim @limit() <= old @limit()
+  claim if permit.number >= old @first_since_backoff {
+    @limit() < old @limit() or @limit() == @min_limit()
+  }
+
+  claim if @limit() == old @limit() { @owed() == old @owed() }
+  claim every each: Class { @lanes.has(each) == (old @lanes).has(each) }
+  claim every each, lane in @lanes {
+    lane.is_adjusted((old @lanes)[each], @room_for(each), @limit(), is_cut: @limit() < old @limit())
+  }
+
   if edit @lanes.get(class) is some(lane) and edit lane.pace is some(pace) { pace.note_failure() }
   @estimate.note_failure()
   if permit.number < @first_since_backoff { return }
   limit = @limit()
   @estimate.back_off()
   @first_since_backoff = @next_number
-  if @paced_count > 0 and @limit() < limit { @cut_allowances() }
-}
-
-// Lowers each allowance that's above its class's room.
-fn Limiter.cut_allowances(edit self) {
-  pool = Pool.new(@lanes, @limit(), @paced_count)
-  for _, edit lane in @lanes {
-    room = pool.room_for(lane)
-    if edit lane.pace is some(pace) { pace.cut(room) }
+  if @paced_count > 0 and @estimate.limit < limit {
+    adjust_allowances(edit @lanes, @estimate.limit, @paced_count, is_cut: true)
   }
 }
 
-// Raises each allowance that's below its class's reservation.
-fn cover_reservations<Class: Key + Copy + Owned>(edit lanes: Map<Class, Lane>, limit: Int) {
-  require limit >= 0
+// Brings the allowances into line with a limit that has just moved.
+fn adjust_allowances<Class: Key + Copy + Owned>(
+  edit lanes: Map<Class, Lane>,
+  limit: Int,
+  paced_count: Size,
+  is_cut: Bool,
+) {
+  spec before = old lanes
 
-  for _, edit lane in lanes {
-    reserved = lane.reserved(limit)
-    if edit lane.pace is some(pace) { pace.cover(reserved) }
+  require limit >= 0 and paced_count > 0
+  proved require lanes.values().sum(lane => lane.percent) <= 100
+  claim totals_match(lanes.values(), before.values(), limit)
+  claim every class: Class { lanes.has(class) == before.has(class) }
+  claim every _, lane in lanes { lane.covers_reservation(limit) }
+  claim every class, lane in lanes {
+    lane.is_adjusted(
+      before[class],
+      room_in(lanes.values(), lane, limit, paced_count),
+      limit,
+      is_cut,
+    )
+  }
+
+  pool = Pool.new(lanes, limit, paced_count)
+  for at in 0..lanes.size {
+    invariant lanes.keys() == before.keys()
+    invariant totals_match(lanes.values(), before.values(), limit)
+    invariant every later in at..lanes.size { lanes.value_at(later) == before.value_at(later) }
+    invariant every done in 0..at { lanes.value_at(done).covers_reservation(limit) }
+    invariant every done in 0..at {
+      lanes.value_at(done).is_adjusted(
+        before.value_at(done),
+        room_in(before.values(), before.value_at(done), limit, paced_count),
+        limit,
+        is_cut,
+      )
+    }
+
+    edit lane = lanes.value_at(at)
+    (room, reserved) = (pool.room_for(lane), lane.reserved(limit))
+    edit pace = lane.pace else continue
+    if is_cut { pace.cut(room) }
+    pace.cover(reserved)
   }
 }
 
@@ -354,8 +493,22 @@ fn Pool.new<Class: Key + Copy + Owned>(
   limit: Int,
   paced_count: Size,
 ) -> Pool {
+  require limit >= 0 and paced_count > 0
+  proved require lanes.values().sum(lane => lane.percent) <= 100
+  claim result.limit == limit
+    and 0 <= result.unreserved == limit - reserved_by(lanes.values(), limit)
+  claim result.even_part == result.unreserved / paced_count
+  claim result.borrowed == borrowed_by(lanes.values(), limit)
+  claim every _, lane in lanes { result.counts(lane) }
+
   var unreserved = limit, borrowed: i128 = 0
-  for _, lane in lanes {
+  for at in 0..lanes.size {
+    invariant unreserved == limit - reserved_by(lanes.values()[..at], limit)
+    invariant 100 * (limit - unreserved) <= limit * lanes.values()[..at].sum(lane => lane.percent)
+    invariant borrowed == borrowed_by(lanes.values()[..at], limit)
+    invariant 0 <= borrowed <= at * (1 << 56)
+
+    lane = lanes.value_at(at)
     unreserved -= lane.reserved(limit)
     borrowed += lane.borrowed(limit)
   }
@@ -366,6 +519,8 @@ fn Pool.new<Class: Key + Copy + Owned>(
 // A paced class has room for its reservation, and for what the other paced classes leave of the
 // pool, or an even part of it if that's more.
 fn Pool.room_for(self, lane: Lane) -> Int {
+  proved require @counts(lane)
+
   left = @unreserved - (@borrowed - lane.borrowed(@limit))
   lane.reserved(@limit) + Int(max(left, @even_part))
 }
@@ -409,7 +564,91 @@ pub fn Limiter.allowance_for(self, class: Class) -> Int? { @lanes.get(class)?.pa
 pub spec fn Limiter.percent_of(self, class: Class) -> Int { @lanes.get(class)?.percent else 0 }
 
 pub spec fn Limiter.has_shares_of(self, other: Limiter<Class>) -> Bool {
-  every class: Class { @percent_of(class) == other.percent_of(class) }
+  every class: Class {
+    @percent_of(class) == other.percent_of(class) and @is_paced(class) == other.is_paced(class)
+  }
+}
+
+pub spec fn Limiter.is_paced(self, class: Class) -> Bool { @allowance_for(class) is not none }
+
+// The most that a paced class's allowance can grow to, and what a cut lowers it to.
+pub spec fn Limiter.room_for(self, class: Class) -> Int {
+  paced_count = @lanes.values().count(lane => lane.pace is not none)
+  if @lanes.get(class) is some(lane) {
+    room_in(@lanes.values(), lane, @limit(), paced_count)
+  } else {
+    0
+  }
+}
+
+spec fn room_in(lanes: [Lane], lane: Lane, limit: Int, paced_count: Int) -> Int {
+  unreserved = limit - reserved_by(lanes, limit)
+  borrowed_by_others = borrowed_by(lanes, limit) - lane.excess(limit)
+  limit * lane.percent / 100
+    + max(unreserved - borrowed_by_others, unreserved / max(paced_count, 1))
+}
+
+// Whether a lane could be one of those that the pool was worked out from.
+spec fn Pool.counts(self, lane: Lane) -> Bool {
+  0 <= @limit
+    and 0 <= @even_part <= @unreserved <= @limit - @limit * lane.percent / 100
+    and lane.excess(@limit) <= @borrowed
+}
+
+spec fn Lane.is_adjusted(self, before: Lane, room: Int, limit: Int, is_cut: Bool) -> Bool {
+  if @percent != before.percent or @held != before.held { return false }
+  allowance = before.pace?.allowance else return @pace is none
+  after = @pace?.allowance else return false
+  if is_cut and allowance > room { return after == max(room, 1) }
+  after == max(allowance, limit * @percent / 100)
+}
+
+// Whether a lane is as it was, or has earned a rise with the permit that it has just freed.
+spec fn Lane.is_grown(self, before: Lane, room: Int) -> Bool {
+  if @percent != before.percent or @held != before.held { return false }
+  allowance = before.pace?.allowance else return @pace is none
+  @pace is some(pace)
+    and (pace.allowance == allowance
+      or (allowance < pace.allowance <= room and 2 * (@held + 1) >= allowance))
+}
+
+// Whether a lane's allowance moved only as a success allows, once that has moved the limit.
+spec fn Lane.follows_success(
+  self,
+  before: Lane,
+  room: Int,
+  limit: Int,
+  has_fallen: Bool,
+  is_own: Bool,
+) -> Bool {
+  if @percent != before.percent or @held != before.held { return false }
+  allowance = before.pace?.allowance else return @pace is none
+  after = @pace?.allowance else return false
+  if after < allowance { return has_fallen and after == max(room, 1) }
+  after <= max(allowance, limit * @percent / 100)
+    or (is_own and after <= room and 2 * (@held + 1) >= allowance)
+}
+
+spec fn totals_match(a: [Lane], b: [Lane], limit: Int) -> Bool {
+  a.sum(lane => lane.percent) == b.sum(lane => lane.percent)
+    and a.count(lane => lane.pace is not none) == b.count(lane => lane.pace is not none)
+    and reserved_by(a, limit) == reserved_by(b, limit)
+    and borrowed_by(a, limit) == borrowed_by(b, limit)
+}
+
+spec fn Lane.covers_reservation(self, limit: Int) -> Bool {
+  if @pace is some(pace) { pace.allowance >= limit * @percent / 100 } else { true }
+}
+
+spec fn reserved_by(lanes: [Lane], limit: Int) -> Int {
+  lanes.sum(lane => limit * lane.percent / 100)
+}
+
+spec fn borrowed_by(lanes: [Lane], limit: Int) -> Int { lanes.sum(lane => lane.excess(limit)) }
+
+// How many permits a paced class holds beyond its reservation.
+spec fn Lane.excess(self, limit: Int) -> Int {
+  if @pace is none { 0 } else { max(@held - limit * @percent / 100, 0) }
 }
 
 // Whether a permit is out of use for good, since its number won't be given out again.

@@ -63,6 +63,7 @@ pub fn Estimate.note_success(
   peers: Size,
 ) -> ignorable Bool {
   claim if @limit > old @limit { 2 * in_flight >= old @limit }
+  claim if result { @limit < old @limit }
   claim @min_limit == old @min_limit and @max_limit == old @max_limit
 
   // The first requests to finish are the quickest, and would make the baseline too low. Those that

@@ -95,6 +95,38 @@ pub fn fail_at_once<Class: Key + Copy + Owned>(
   limiter.release(limiter.acquire(class, now), now, :failed)
 }
 
+// Whatever the other classes do, however fast they raise the limit, a paced class that waited for
+// that and then floods gets no more than it had earned, or than its share of the maximum.
+pub fn flood_after_others<Class: Key + Copy + Owned>(
+  edit limiter: Limiter<Class>,
+  flooder: Class,
+  others: [Step<Class>],
+  count: Size,
+  now: MonotonicTime,
+) {
+  spec earned = (old limiter).allowance_for(flooder) else 0
+  spec most = max(earned, old limiter.max_limit() * (old limiter).percent_of(flooder) / 100)
+
+  proved require limiter.is_paced(flooder) and limiter.held_by(flooder) == 0
+  claim limiter.held_by(flooder) <= most
+
+  for step in others {
+    invariant limiter.has_shares_of(old limiter) and limiter.max_limit() == old limiter.max_limit()
+    invariant limiter.held_by(flooder) == 0
+    invariant limiter.allowance_for(flooder) is some(allowance) and allowance <= most
+
+    if step is :acquire(class, _) and class == flooder { continue }
+    run_step(edit limiter, step)
+  }
+
+  for _ in 0..count {
+    invariant limiter.allowance_for(flooder) is some(allowance)
+      and limiter.held_by(flooder) <= allowance <= most
+
+    run_step(edit limiter, :acquire(flooder, now))
+  }
+}
+
 // `new`, `acquire` and `release` each say that they never panic. This covers the other calls.
 pub fn read_state<Class: Key + Copy + Owned>(
   limiter: Limiter<Class>,
@@ -104,7 +136,7 @@ pub fn read_state<Class: Key + Copy + Owned>(
   claim never panics
 
   _ = (limiter.limit(), limiter.min_limit(), limiter.max_limit(), limiter.in_flight())
-  _ = (limiter.reserved_for(class), limiter.is_held(permit))
+  _ = (limiter.reserved_for(class), limiter.allowance_for(class), limiter.is_held(permit))
 }
 
 // Whether enough permits are free for a class to fill its reservation.
