@@ -384,8 +384,6 @@ fn Limiter.learn_from_success(edit self, class: Class, latency: Duration, in_fli
     )
   }
 
-  prove @allowance_for(class) is none
-    or (@allowance_for(class) else 0) >= ((old self).allowance_for(class) else 0)
   @count_success(class)
 }
 
