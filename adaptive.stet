@@ -329,7 +329,8 @@ pub fn Limiter.release(
     if (old self).allowance_for(class) is some(before)
         and @allowance_for(class) is some(after)
         and (after < before or (outcome is :failed and @limit() < old @limit())) {
-      @limit() < old @limit() and after == max(min(before, @room_for(class)), 1)
+      @limit() < old @limit()
+        and after == max(min(before, @room_for(class)), max(@reserved_for(class), 1))
     }
   }
 
@@ -405,7 +406,8 @@ fn Limiter.count_success(edit self, class: Class) {
   if pace.count_success(held: lane.held + 1) {
     room = Pool.new(@lanes, @limit(), @paced_count).room_for(lane)
     prove room == @room_for(class)
-    pace.grow(room)
+    proof room_is_within_limit(@lanes.values(), lane, @limit(), @paced_count)
+    pace.grow(Int(room))
   }
 
   @lanes[class].pace = pace
@@ -446,7 +448,6 @@ fn adjust_allowances<Class: Key + Copy + Owned>(
   spec before = old lanes
 
   require limit >= 0 and paced_count > 0
-  proved require lanes.values().sum(lane => lane.percent) <= 100
   claim totals_match(lanes.values(), before.values(), limit)
   claim every class: Class { lanes.has(class) == before.has(class) }
   claim every _, lane in lanes { lane.covers_reservation(limit) }
@@ -484,7 +485,10 @@ fn adjust_allowances<Class: Key + Copy + Owned>(
 
 // The permits that nobody has reserved. The paced classes have `borrowed` some by holding more than
 // their reservations, and after a cut that may be more than there are.
-type Pool { limit: Int, unreserved: Int, even_part: Int, borrowed: i128 }
+type Pool { limit: Int, unreserved: Total, even_part: Total, borrowed: Total } where limit >= 0
+
+// A sum over the classes, which is wide enough that it can't overflow.
+type Total = i128 where -(1 << 120) <= it <= 1 << 120
 
 fn Pool.new<Class: Key + Copy + Owned>(
   lanes: Map<Class, Lane>,
@@ -492,17 +496,14 @@ fn Pool.new<Class: Key + Copy + Owned>(
   paced_count: Size,
 ) -> Pool {
   require limit >= 0 and paced_count > 0
-  proved require lanes.values().sum(lane => lane.percent) <= 100
-  claim result.limit == limit
-    and 0 <= result.unreserved == limit - reserved_by(lanes.values(), limit)
+  claim result.limit == limit and result.unreserved == limit - reserved_by(lanes.values(), limit)
   claim result.even_part == result.unreserved / paced_count
   claim result.borrowed == borrowed_by(lanes.values(), limit)
-  claim every _, lane in lanes { result.counts(lane) }
 
-  var unreserved = limit, borrowed: i128 = 0
+  var unreserved: i128 = limit, borrowed: i128 = 0
   for at in 0..lanes.size {
     invariant unreserved == limit - reserved_by(lanes.values()[..at], limit)
-    invariant 100 * (limit - unreserved) <= limit * lanes.values()[..at].sum(lane => lane.percent)
+    invariant limit - at * (1 << 63) <= unreserved <= limit
     invariant borrowed == borrowed_by(lanes.values()[..at], limit)
     invariant 0 <= borrowed <= at * (1 << 56)
 
@@ -516,11 +517,9 @@ fn Pool.new<Class: Key + Copy + Owned>(
 
 // A paced class has room for its reservation, and for what the other paced classes leave of the
 // pool, or an even part of it if that's more.
-fn Pool.room_for(self, lane: Lane) -> Int {
-  proved require @counts(lane)
-
+fn Pool.room_for(self, lane: Lane) -> i128 {
   left = @unreserved - (@borrowed - lane.borrowed(@limit))
-  lane.reserved(@limit) + Int(max(left, @even_part))
+  lane.reserved(@limit) + max(left, @even_part)
 }
 
 fn Lane.borrowed(self, limit: Int) -> Int {
@@ -586,19 +585,26 @@ spec fn room_in(lanes: [Lane], lane: Lane, limit: Int, paced_count: Int) -> Int 
     + max(unreserved - borrowed_by_others, unreserved / max(paced_count, 1))
 }
 
-// Whether a lane could be one of those that the pool was worked out from.
-spec fn Pool.counts(self, lane: Lane) -> Bool {
-  0 <= @limit
-    and 0 <= @even_part <= @unreserved <= @limit - @limit * lane.percent / 100
-    and lane.excess(@limit) <= @borrowed
-}
-
 spec fn Lane.is_adjusted(self, before: Lane, room: Int, limit: Int, is_cut: Bool) -> Bool {
   if @percent != before.percent or @held != before.held { return false }
   allowance = before.pace?.allowance else return @pace is none
   after = @pace?.allowance else return false
-  if is_cut and allowance > room { return after == max(room, 1) }
-  after == max(allowance, limit * @percent / 100)
+  lowered = if is_cut { min(allowance, max(room, 1)) } else { allowance }
+  after == max(lowered, limit * @percent / 100)
+}
+
+proof fn room_is_within_limit(lanes: [Lane], lane: Lane, limit: Int, paced_count: Int) {
+  require limit >= 0 and lanes.has(lane) and lanes.sum(each => each.percent) <= 100
+  claim 0 <= room_in(lanes, lane, limit, paced_count) <= limit
+
+  reserved_is_within_shares(lanes, limit)
+}
+
+proof fn reserved_is_within_shares(lanes: [Lane], limit: Int) {
+  require limit >= 0
+  claim 100 * reserved_by(lanes, limit) <= limit * lanes.sum(lane => lane.percent)
+
+  if lanes.size > 0 { reserved_is_within_shares(lanes[..lanes.size - 1], limit) }
 }
 
 // Whether a lane is as it was, or has earned a rise with the permit that it has just freed.
@@ -622,7 +628,10 @@ spec fn Lane.follows_success(
   if @percent != before.percent or @held != before.held { return false }
   allowance = before.pace?.allowance else return @pace is none
   after = @pace?.allowance else return false
-  if after < allowance { return has_fallen and after == max(room, 1) }
+  if after < allowance {
+    return has_fallen and after == max(max(room, 1), limit * @percent / 100)
+  }
+
   after <= max(allowance, limit * @percent / 100)
     or (is_own and after <= room and 2 * (@held + 1) >= allowance)
 }

@@ -16,9 +16,9 @@ pub fn Pace.new(allowance: Int) -> Pace {
 pub fn Pace.cover(edit self, reserved: Int) { @allowance = max(@allowance, reserved) }
 
 // Lowers the allowance if it's above the room, though never below 1.
-pub fn Pace.cut(edit self, room: Int) {
+pub fn Pace.cut(edit self, room: i128) {
   most = max(room, 1)
-  if @allowance > most { self = Pace.new(most) }
+  if @allowance > most { self = Pace.new(Int(most)) }
 }
 
 // Counts a success, and returns whether that earns a rise. `held` includes that request.
