@@ -35,9 +35,9 @@ the permit of a request that fails or panics. Permits never expire, so one that'
 | Call | What it does |
 |-|-|
 | `Limiter<Class>.new(bounds, shares)` | Makes a limiter, which starts at `bounds.initial`, or else at `bounds.min`. It fails with a `SetupError` if the settings contradict each other. |
-| `acquire(class, now)` | Returns a `Permit`, or fails with `:at_limit` or `:reserved_for_others`. |
+| `acquire(class, now)` | Returns a `Permit`, or fails with `:at_limit`, `:reserved_for_others` or `:at_allowance`. |
 | `release(permit, now, outcome)` | Takes a permit back, or returns false if it wasn't in flight. |
-| `limit()`, `min_limit()`, `max_limit()`, `in_flight()`, `reserved_for(class)`, `is_held(permit)` | Read its state. |
+| `limit()`, `min_limit()`, `max_limit()`, `in_flight()`, `reserved_for(class)`, `allowance_for(class)`, `is_held(permit)` | Read its state. |
 
 - **Outcomes.** Report `:failed` only for a sign of overload, such as a timeout or a 503, since every
   failure can cut the limit. Report `:ignored` for a request that was canceled or invalid.
@@ -48,12 +48,14 @@ the permit of a request that fails or panics. Permits never expire, so one that'
 - **List a class that's much slower or quicker than the rest,** even at 0 percent. Each listed class
   has its own latency baseline, and the unlisted ones share one. Every request counts equally, whatever
   its class, so exports that are 2% of the requests can get ten times slower without a cut.
+- **[Pace](#pacing) a class whose requests are long,** or a flood of them can lock the others out.
 - **Start low.** The first requests set the baseline. If they overload the service, it can take tens of
   thousands more before a [probe](#probes) corrects that, and [some queues stay](#queues-that-stay).
 - **Return a permit to the limiter that granted it.** Another ignores it, unless it has granted one
   with the same serial number and time.
 
-`release` takes constant time, and `acquire` at most one step for each listed class (both amortized).
+`release` takes constant time, and `acquire` at most one step for each listed class (both amortized). If any
+class is paced, a release that moves the limit or completes a count also takes a step for each listed class.
 
 ## How the limit moves
 Successes are judged in rounds of 30, or of as many as are in flight if that's more. These sizes are
@@ -72,6 +74,37 @@ for latency that hardly varies, and they grow if it's [uneven](#uneven-latency).
 A baseline is the mean of 50 requests, or of three times as many as are in flight if that's more, so
 that the quick start of a batch doesn't pass for normal. After that it follows a long-run average down,
 but never up.
+
+## Pacing
+Quick requests raise the limit within seconds, and long ones take the new permits. After the next cut they can
+hold more than the whole limit, and since no permit is revoked, even a class with a share is refused until they
+end. **So pace a class that can come in floods, and whose requests take far longer than those you want to
+protect:** `Share { class: :bulk_export, percent: 0, is_paced: true }`.
+
+A paced class has an allowance, which `allowance_for(class)` returns. For other classes that's none. If it holds
+its allowance or more, a request that would otherwise be admitted is refused with `:at_allowance`. The permits
+that it can't take stay open to the others, and count as unused while they're free.
+
+| When | The allowance |
+|-|-|
+| The limiter is made | Starts at `min`, whatever `initial` is |
+| It would be below 1, or below the class's reservation | Is raised to that |
+| The class has counted as many successes as its allowance | Grows by its square root, rounded down, but not beyond the room |
+| Latency or a failure lowers the limit | Falls to the room, if it's above that |
+| A probe lowers the limit, or the class is idle | Stays as it is |
+
+- **A success counts** if the class holds at least half of its allowance and no more than all of it, including
+  that permit. The count starts again when the allowance falls, or one of the class's own requests fails.
+- **The room** is the class's reservation, plus the unreserved permits less what other paced classes hold beyond
+  their reservations. If an even split of the unreserved permits among the paced classes is more, it gets that.
+
+**What it costs.** Each step of growth takes about as long as one of the class's requests, so **slow work takes
+minutes to reach capacity, both at the start and after a deep cut.** Exports of 30 seconds need about six minutes
+to go from 10 permits to 70, and three and a half to get back there from 28. A class whose requests fail more
+often than its count completes doesn't grow at all.
+
+On a simulated service with 50 workers, where checkouts take 20 ms and have 30%, pacing a flood of 30-second
+exports takes the checkouts that are refused from 77% to about 7%. About a fifth fewer exports are served.
 
 ## Probes
 A queue that got into the baseline looks normal, and at `max` the load can't grow to show it up. So the
@@ -110,7 +143,8 @@ change in latency has to wait its turn.
 ### Queues that stay
 These are never corrected once they're in the baseline:
 - **Callers never take every permit,** or only now and then. That includes a class that never fills its
-  reservation, even while the others are refused, and failures that keep the limit from reaching `max`.
+  reservation, even while the others are refused, a paced class that's refused for its allowance while permits
+  are free, and failures that keep the limit from reaching `max`.
 - **The queue is there at `min` too,** or `min` is over about two thirds of `max`, so that the latency at
   `max` is still within 1.5 times the best.
 - **The queue is short,** so that halving the limit takes less than about a quarter off latency.
@@ -181,10 +215,20 @@ takes to see a few hundred more. Any of these avoids that:
 - It rises only when a success is released with at least half of the permits in use, counting that one.
 - A failure of the request that was just granted cuts it, unless it's at `min`.
 - A class that holds less than its share is admitted exactly when fewer permits are in flight than the
-  limit. Any other is admitted exactly when a permit is free beyond all of the unfilled reservations.
-  So a flood that takes a class beyond its share leaves room for every other class to fill its own.
+  limit. Any other is admitted exactly when a permit is free beyond all of the unfilled reservations and,
+  if it's paced, it holds less than its allowance. So pacing refuses no class that's within its share or
+  isn't paced, and a flood that takes a class beyond its share leaves room for every other class to fill
+  its own.
 - From when nothing is in flight until the limit moves, no class is refused within its share.
-- A refusal is `:at_limit` if the limit has been reached, and otherwise `:reserved_for_others`.
+- A refusal is `:at_limit` if the limit has been reached, `:reserved_for_others` if the free permits are
+  reserved, and `:at_allowance` only if nothing else is in the way.
+- Just the classes that you mark have an allowance. It starts at `min` or the reservation, whichever is
+  larger, and is never below 1 or the reservation. No permit is granted beyond it.
+- An allowance rises above the reservation only when one of the class's own requests succeeds while it
+  holds at least half of it, and then not beyond the room. So nothing that the other classes do lets an
+  idle paced class take more than it had, or than its share of `max`.
+- An allowance falls only when the limit does, and then to its room, or to 1 if it has none. A failure that
+  lowers the limit does that to every allowance that's above its room.
 - A permit stays in flight, and counts toward the class that asked for it, until it's released, whatever
   the limit does. That class then holds one fewer, and the others hold what they did.
 - A permit is released at most once, whatever happens in between, and a repeated release changes
@@ -197,13 +241,16 @@ own release prove one again, put a claim on your function that calls the limiter
 
 **Where the proofs stop.** They don't cover running out of memory, or out of stack while comparing a class
 whose type contains itself. They're about one call at a time, and rely on a shared port to keep calls
-apart. They don't say that latency or a probe ever moves the limit, or how far a failure does. That permit
-numbers haven't run out is checked at run time.
+apart. They don't say that latency or a probe ever moves the limit, or how far a failure does. Nor do they
+say that an allowance ever grows, or which of latency and a probe lowers it. That permit numbers haven't run
+out is checked at run time.
 
 **Only tested:** how the limit moves within those rules, including on a simulated service whose capacity
 and speed change, or that's sent batches; that uneven latency is hardly ever refused, with a `min` from 1 to 10 and with two
 classes that have shares; that learning ends within 150 + 1,000 / `min` times a slow request, for one
 class; that a climb in it is still cut, and a fall from 50 workers to 5 is met within 3 seconds; when
 probes come; that they relieve an overload, within 50,000 successes if latency is even; that they cost
-less than 3%, for even latency and ten uneven services; and use from several tasks and cores.
-The other times and rates above were measured once, and no test holds them.
+less than 3%, for even latency and ten uneven services; when and by how much an allowance grows; that a cut
+for latency lowers it, and a probe doesn't; that with paced exports of 1 or 30 seconds, under 6% or 10% of
+checkouts are refused, and exports still use most of the service; and use from several tasks and cores.
+The other times and rates above were measured or worked out once, and no test holds them.
