@@ -91,10 +91,12 @@ fn Pool.new<Class: Key + Copy + Owned>(
 
   var unreserved: i128 = limit, borrowed: i128 = 0
   for at in 0..lanes.size {
+    // Each total is that of the lanes so far.
     invariant unreserved == limit - reserved_by(lanes.values()[..at], limit)
-    invariant limit - at * (1 << 63) <= unreserved <= limit
-    invariant borrowed == borrowed_by(lanes.values()[..at], limit)
-    invariant 0 <= borrowed <= at * (1 << 56)
+      and borrowed == borrowed_by(lanes.values()[..at], limit)
+
+    // No lane adds more than 64 bits' worth, so neither can overflow.
+    invariant limit - at * (1 << 63) <= unreserved <= limit and 0 <= borrowed <= at * (1 << 56)
 
     lane = lanes.value_at(at)
     unreserved -= lane.reserved(limit)
@@ -138,15 +140,6 @@ spec fn Lane.is_adjusted(self, before: Lane, room: Int, limit: Int, is_cut: Bool
 proof fn room_is_within_limit(lanes: [Lane], lane: Lane, limit: Int, paced_count: Int) {
   require limit >= 0 and lanes.has(lane) and lanes.sum(each => each.percent) <= 100
   claim 0 <= room_in(lanes, lane, limit, paced_count) <= limit
-
-  reserved_is_within_shares(lanes, limit)
-}
-
-proof fn reserved_is_within_shares(lanes: [Lane], limit: Int) {
-  require limit >= 0
-  claim 100 * reserved_by(lanes, limit) <= limit * lanes.sum(lane => lane.percent)
-
-  if lanes.size > 0 { reserved_is_within_shares(lanes[..lanes.size - 1], limit) }
 }
 
 // Whether a lane is as it was, or has earned a rise with the permit that it has just freed.
