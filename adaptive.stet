@@ -270,8 +270,9 @@ fn Lane.unused(self, limit: Int) -> Int {
   max(@reserved(limit) - @held, 0)
 }
 
-// Rounding down keeps the reservations within the limit.
-fn Lane.reserved(self, limit: Int) -> Int {
+// Rounding down keeps the reservations within the limit. It's inline because `acquire` calls it for
+// each class.
+inline fn Lane.reserved(self, limit: Int) -> Int {
   require limit >= 0
   claim result == limit * @percent / 100
 
