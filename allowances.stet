@@ -64,12 +64,18 @@ fn adjust_allowances<Class: Key + Copy + Owned>(
       )
     }
 
-    edit lane = lanes.value_at(at)
-    (room, reserved) = (pool.room_for(lane), lane.reserved(limit))
-    edit pace = lane.pace else continue
-    if is_cut { pace.cut(room) }
-    pace.cover(reserved)
+    lanes.value_at(at).adjust(pool, is_cut)
   }
+}
+
+fn Lane.adjust(edit self, pool: Pool, is_cut: Bool) {
+  claim @percent == old @percent and @held == old @held and (@pace is none) == (old @pace is none)
+  claim @excess(pool.limit) == (old self).excess(pool.limit)
+
+  (room, reserved) = (pool.room_for(self), @reserved(pool.limit))
+  edit pace = @pace else return
+  if is_cut { pace.cut(room) }
+  pace.cover(reserved)
 }
 
 // The permits that nobody has reserved. The paced classes have `borrowed` some by holding more than
