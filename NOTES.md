@@ -1,7 +1,13 @@
 # Notes
 
 ## Open questions about the spec
-None.
+A move needs no free permit, but two kinds of move would break a rule below. Those rules win, so the
+answer is no, and the permit stays in flight in its old class.
+1. **Should a move take a paced class beyond its allowance?** I took it as a grant to that class, so
+   rule 12 forbids it. Otherwise a flood of exports that start as searches would get past pacing.
+2. **Should a move take a reserved permit from its class?** With 70 searches and 30 checkouts in flight
+   at a limit of 100, moving a checkout to searches would leave searches with one of the checkouts' 30.
+   Rule 4 and SPEC.md forbid that, so such a move needs a free permit that nobody has reserved.
 
 ## Rules that must always hold
 1. The limit stays within the bounds that I configured.
@@ -12,7 +18,8 @@ None.
 3. A class within its reserved share is admitted whenever total capacity remains. Just after the limit
    changes, the reservations may not all fit. Classes within their share are then admitted first come,
    first served, and nobody is admitted beyond their share.
-4. No class takes a permit that's reserved for another, and none is granted beyond the limit.
+4. No class takes a permit that's reserved for another, even by a move, and none is granted beyond the
+   limit.
 5. A permit is released at most once, and releasing it again changes nothing.
 6. Lowering the limit revokes no permit.
 7. The limit grows while latency agrees with the baseline, and is cut when latency climbs or
@@ -24,11 +31,13 @@ None.
 10. A healthy service loses hardly anything to probes, and nothing if its callers never reach the limit.
 11. A probe keeps every other rule. It stays within the bounds, revokes no permit and respects the
     shares, and the limit doesn't come back up while most permits sit unused.
-12. A paced class is never granted a permit beyond its allowance. That rises above both 1 and its
-    reservation only when one of its own requests succeeds while it holds at least half of it.
+12. A paced class is never granted a permit beyond its allowance, even by a move. That rises above both 1
+    and its reservation only when one of its own requests succeeds while it holds at least half of it.
 13. Pacing never refuses a class that's within its share, or one that isn't paced.
 14. With exports paced, a flood of long ones gets few checkouts refused, and exports still use most of
     the service.
+15. A move changes neither the limit, the number in flight, nor any allowance.
+16. Each permit in flight counts toward exactly one class, and a move that answers no changes nothing.
 
 ## Other rules
 - A request that's refused isn't queued, and teaches the limiter nothing.
@@ -61,3 +70,5 @@ None.
 - Allowances are cut only if the limit really falls, so a failure at `min` cuts none.
 - A failure or a climb during a probe cuts allowances to their room under the lowered limit, and the
   probe's end doesn't restore them.
+- A move doesn't restart or add to a paced class's count. Only the release counts, for the class that
+  the permit is in by then, and by what that class then holds.
