@@ -279,6 +279,31 @@ inline fn Lane.reserved(self, limit: Int) -> Int {
   limit.mul_div(@percent, 100, :floor) else never
 }
 
+// Moves a permit in flight to another class, and returns whether it's now in that class. It stays
+// where it is if it would take a paced class beyond its allowance, or take away a permit that its
+// old class has reserved. If the answer is no, nothing has changed.
+pub fn Limiter.move(edit self, permit: Permit, class: Class) -> Bool {
+  old_class = @holders.get(permit) else return false
+  if old_class == class { return true }
+  if not @may_move(old_class, class) { return false }
+  if edit @lanes.get(old_class) is some(lane) { lane.held -= 1 }
+  if edit @lanes.get(class) is some(lane) { lane.held += 1 }
+  @holders[permit] = class
+  true
+}
+
+// A permit that leaves one reservation and fills no other leaves a gap, which only a free permit
+// that nobody has reserved can cover.
+fn Limiter.may_move(self, from: Class, to: Class) -> Bool {
+  if @lanes.get(to) is some(lane) {
+    if lane.unused(@limit()) > 0 { return true }
+    if lane.is_at_allowance() { return false }
+  }
+
+  is_reserved = @lanes.get(from) is some(lane) and lane.held <= lane.reserved(@limit())
+  not is_reserved or @has_unreserved_permit()
+}
+
 // Takes a permit back, and learns from its latency and outcome. If the permit isn't in flight, this
 // changes nothing and returns false.
 pub fn Limiter.release(
@@ -471,10 +496,10 @@ pub spec fn Limiter.has_retired(self, permit: Permit) -> Bool {
   permit.number < @next_number and not @is_held(permit)
 }
 
-// The class that a permit was granted to, or none if it isn't in flight.
+// The class that a permit counts toward, or none if it isn't in flight.
 pub spec fn Limiter.class_of(self, permit: Permit) -> Class? { @holders.get(permit) }
 
-// How many of the permits in flight were granted to a class.
+// How many of the permits in flight count toward a class.
 pub spec fn Limiter.held_by(self, class: Class) -> Int {
   @holders.values().count(each => each == class)
 }
