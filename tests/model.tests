@@ -8,12 +8,15 @@ type Half = Int where 0 <= it <= 50
 
 // `release` picks any permit that was ever granted, and `finish` one that's in flight. `serve` does
 // enough work to move the limit, and `flood` does that with every permit that the class can take.
+// `move` picks any permit too, and `move_all` tries each one that the first class holds.
 type Step =
   | acquire(Traffic)
   | release(u8, i8, Outcome)
   | finish(u8, i8, Outcome)
   | serve(Traffic, u8)
   | flood(Traffic, u8)
+  | move(u8, Traffic)
+  | move_all(Traffic, Traffic)
 
 data Pace { allowance: Int, count: Int = 0 }
 
@@ -126,6 +129,28 @@ fn Model.release(edit self, permit: Permit, latency: Duration, outcome: Outcome)
   @expect_allowances()
 }
 
+fn Model.owed(self) -> Int { Traffic.all.sum(class => @unfilled(class)) }
+
+// Makes the move on the list, and takes it back if it leaves an allowance or a reservation worse
+// off.
+fn Model.try_move(edit self, permit: Permit, class: Traffic) -> Bool {
+  at = @running.find_where(((other, _)) => other == permit) else return false
+  (held, owed) = (@held(class), @owed())
+  holder = replace(edit @running[at].1, class)
+  is_over = @paces.get(class) is some(pace) and @held(class) > max(held, pace.allowance)
+  is_short = @owed() > max(owed, @limiter.limit() - @running.size)
+  if is_over or is_short { @running[at].1 = holder }
+  @running[at].1 == class
+}
+
+fn Model.move(edit self, permit: Permit, class: Traffic) {
+  limit = @limiter.limit()
+  is_due = @try_move(permit, class)
+  expect @limiter.move(permit, class) == is_due
+  expect @limiter.limit() == limit and @limiter.in_flight() == @running.size
+  @expect_allowances()
+}
+
 fn Model.run(edit self, steps: [Step]) {
   for step in steps {
     match step {
@@ -144,6 +169,12 @@ fn Model.run(edit self, steps: [Step]) {
       }
       :finish(pick, ms, outcome) => if not @running.is_empty() {
         @release(@running[Int(pick) % @running.size].0, Int(ms) * 1ms, outcome)
+      }
+      :move(pick, class) => if not @granted.is_empty() {
+        @move(@granted[Int(pick) % @granted.size], class)
+      }
+      :move_all(from, to) => for (permit, _) in @running.filter(((_, holder)) => holder == from) {
+        @move(permit, to)
       }
     }
   }

@@ -51,6 +51,36 @@ test "cores that race can't take a paced class beyond its allowance, or count a 
   )
 }
 
+test "cores that race to move permits can't overfill an allowance, or empty a reservation" {
+  shares: List<Share<Traffic>> = [
+    Share { class: :checkout, percent: 50 },
+    Share { class: :bulk, percent: 0, is_paced: true },
+  ]
+
+  // With a limit of 4, two permits are unreserved, and bulk's allowance is the minimum.
+  (min_limit, moves) = each((1, 1), (4, 2))
+  bounds = Bounds { min: min_limit, max: 4, initial: 4 }
+  simulate(only: [], () => with Gate = Limiter<Traffic>.new(bounds, shares) {
+    permits = List.filled_by(3, _ => Gate.acquire(:checkout, Clock.monotonic()))
+    expect cores.map(permits, permit => Gate.move(permit, :bulk)).count(it => it) == moves
+    expect Gate.in_flight() == 3 and ask(:bulk) is none and ask(:checkout) is not none
+  })
+}
+
+test "when a move races with a release, neither class is left holding the permit" {
+  simulate(only: [], () => with Gate = gate() {
+    permit = ask(:bulk) else panic("the gate is empty")
+    answers = cores.map([true, false], is_move => if is_move {
+      Gate.move(permit, :checkout)
+    } else {
+      Gate.release(permit, Clock.monotonic(), :ignored)
+    })
+
+    expect answers[1] and Gate.in_flight() == 0
+    expect cores.map([1, 2, 3], _ => ask(:bulk)).count(granted => granted is not none) == 2
+  })
+}
+
 unique type Held { permit: Permit } cleanup abandon(permit)
 
 fn abandon(permit: Permit) { _ = Gate.release(permit, Clock.monotonic(), :ignored) }
