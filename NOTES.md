@@ -72,3 +72,5 @@ answer is no, and the permit stays in flight in its old class.
   probe's end doesn't restore them.
 - A move doesn't restart or add to a paced class's count. Only the release counts, for the class that
   the permit is in by then, and by what that class then holds.
+- A request that's moved late counts as having run beside the others of its new class, so that a baseline
+  still spans a few whole batches. Allowances go only by what a class holds at each release.

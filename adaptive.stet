@@ -10,6 +10,7 @@ must only panic explicitly
 
 part allowances
 
+import ./cohort { Cohort }
 import ./estimate { Estimate }
 import ./pace { Pace }
 
@@ -64,7 +65,7 @@ Refusal is Shown {
 type Percent = Int where 0 <= it <= 100
 
 // What's kept for each class that has a share.
-type Lane { percent: Percent, held: Size = 0, pace: Pace? = none }
+type Lane { percent: Percent, held: Size = 0, pace: Pace? = none, cohort: Cohort = Cohort.new() }
 
 // Keep one in a variable, or make a port from it for tasks or cores to share. Class is your own
 // type.
@@ -287,7 +288,11 @@ pub fn Limiter.move(edit self, permit: Permit, class: Class) -> Bool {
   if old_class == class { return true }
   if not @may_move(old_class, class) { return false }
   if edit @lanes.get(old_class) is some(lane) { lane.held -= 1 }
-  if edit @lanes.get(class) is some(lane) { lane.held += 1 }
+  if edit @lanes.get(class) is some(lane) {
+    lane.held += 1
+    lane.cohort.note_move(permit.number)
+  }
+
   @holders[permit] = class
   true
 }
@@ -364,7 +369,11 @@ pub fn Limiter.release(
 
   in_flight = @in_flight()
   class = @holders.swap_remove(permit) else return false
-  if edit @lanes.get(class) is some(lane) { lane.held -= 1 }
+  if edit @lanes.get(class) is some(lane) {
+    lane.held -= 1
+    lane.cohort.note_release(permit.number, @next_number, @holders.size, lane.held)
+  }
+
   match outcome {
     :succeeded => @learn_from_success(class, now - permit.granted_at, in_flight)
     :failed => @learn_from_failure(class, permit)
@@ -391,10 +400,10 @@ fn Limiter.learn_from_success(edit self, class: Class, latency: Duration, in_fli
 
   // The caller's times are out of order, so the real latency is unknown.
   if latency < 0s { return }
-  held = @lanes.get(class)?.held
-  kind: Class? = if held is none { none } else { class }
+  peers = @lanes.get(class)?.peers()
+  kind: Class? = if peers is none { none } else { class }
   limit = @limit()
-  is_cut = @estimate.note_success(kind, latency, in_flight, peers: held else @in_flight())
+  is_cut = @estimate.note_success(kind, latency, in_flight, peers: peers else @in_flight())
   if @paced_count == 0 { return }
 
   if @estimate.limit != limit {
@@ -415,6 +424,9 @@ fn Limiter.learn_from_success(edit self, class: Class, latency: Duration, in_fli
 
   @count_success(class)
 }
+
+// How many of the class's requests run together, counting those that are moved to it late.
+fn Lane.peers(self) -> Size { @cohort.peers(@held) }
 
 // Requests that were running together usually fail for one reason, so they share one cut.
 fn Limiter.learn_from_failure(edit self, class: Class, permit: Permit) {

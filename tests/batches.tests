@@ -1,7 +1,7 @@
 // Tries the heuristic on a healthy service whose caller works in batches, as a crawler or an export
 // does. The requests of a batch start together, so they finish in order from quickest to slowest.
 
-import adaptive { Bounds, Limiter, Permit }
+import adaptive { Bounds, Limiter, Permit, Share }
 import random
 
 // One request in `one_in` takes `miss`, and the others 5 ms. If it's spread, those are the means of
@@ -81,4 +81,51 @@ test "a healthy service has hardly any requests refused, however they're batched
   }
 
   expect refused < 1000
+}
+
+// Requests ask as an unlisted class, or as this one, which they all turn out to be in.
+const report = 1
+
+fn World.with_reports(seed: Int, min_limit: Int) -> World {
+  shares = [Share { class: report, percent: 0 }]
+  World {
+    limiter: Limiter.new(Bounds { min: min_limit, max: 2000 }, shares),
+    rng: random.new(seed),
+  }
+}
+
+// Sends a batch of 1,000 reports, and returns how many were refused. One in `late_one_in` is moved
+// there only as it ends. With a trickle, a report of its own follows every tenth release.
+fn World.send_reports(edit self, service: Service, late_one_in: Int, has_trickle: Bool) -> Int {
+  var running = List<(Permit, Duration)>()
+  while running.size < 1000 {
+    class = if running.size % late_one_in == 0 { 0 } else { report }
+    permit = @limiter.acquire(class, @now) catch _ { break }
+    running.push((permit, @draw_work(service)))
+  }
+
+  running.sort_by_int(((_, work)) => work.micros())
+  start = @now
+  for at, (permit, work) in running {
+    @now = start + work
+    expect @limiter.move(permit, report)
+    @limiter.release(permit, @now, :succeeded)
+    if has_trickle and at % 10 == 0 {
+      extra = @limiter.acquire(report, @now - @draw_work(service)) catch _ { continue }
+      @limiter.release(extra, @now, :succeeded)
+    }
+  }
+
+  1000 - running.size
+}
+
+test "a healthy service admits whole batches whose requests are moved as they end" {
+  set_time_limit(120s)
+  service = Service { one_in: 2, miss: 15ms }
+  (late_one_in, has_trickle) = each((1, false), (2, false), (1, true))
+  var world = World.with_reports(each(1, 2, 3), min_limit: each(10, 200))
+  for _ in 0..400 { _ = world.send_reports(service, late_one_in, has_trickle) }
+  for _ in 0..200 {
+    expect world.send_reports(service, late_one_in, has_trickle) == 0
+  }
 }

@@ -160,6 +160,24 @@ test "the same reports cut the limit if they stay among the unlisted classes" {
   expect serve_in_turn(edit limiter, edit now, each(Traffic.search, Traffic.unlisted), 1s) == 10
 }
 
+test "a class that's moved to late is learned at the pace of its own load, and not of everyone's" {
+  var limiter = gateway()
+  finish(edit limiter, limiter.acquire(:search, start))
+  _ = List.filled_by(60, _ => limiter.acquire(:search, start))
+
+  // Two run together. The first 50 set the baseline, and a round has as many as are in flight.
+  var running = List<Permit>(), count = 0
+  while limiter.limit() == 100 {
+    while running.size < 2 { running.push(limiter.acquire(:search, start)) }
+    oldest = running.remove(0)
+    expect limiter.move(oldest, :report)
+    limiter.release(oldest, start + if count < 50 { 10ms } else { 1s }, :succeeded)
+    count += 1
+  }
+
+  expect count == 50 + 62
+}
+
 test "a move can't take a paced class beyond its allowance" {
   var limiter = gateway()
   exports = take_all(edit limiter, :export)
