@@ -284,16 +284,58 @@ inline fn Lane.reserved(self, limit: Int) -> Int {
 // where it is if it would take a paced class beyond its allowance, or take away a permit that its
 // old class has reserved. If the answer is no, nothing has changed.
 pub fn Limiter.move(edit self, permit: Permit, class: Class) -> Bool {
+  spec before = old self
+  spec from = before.class_of(permit)
+  spec is_moved = result and from != some(class)
+  spec is_within_share = before.held_by(class) < before.reserved_for(class)
+  spec is_at_allowance = before.allowance_for(class) is some(most) and before.held_by(class) >= most
+  spec is_spare = from is some(each) and before.held_by(each) > before.reserved_for(each)
+  spec has_unreserved_permit = before.in_flight() + before.owed() < before.limit()
+
+  claim never panics
+  claim result == (@class_of(permit) == some(class))
+
+  // A class within its share takes any permit. Any other has to be below its allowance, and the old
+  // class has to be able to do without the permit, or to replace it.
+  claim result
+    == (from == some(class)
+      or (before.is_held(permit)
+        and (is_within_share or (not is_at_allowance and (is_spare or has_unreserved_permit)))))
+
+  claim is_moved or identical(self, before)
+  claim identical(@estimate, before.estimate) and @in_flight() == before.in_flight()
+  claim every each: Class { @allowance_for(each) == before.allowance_for(each) }
+
+  // No other permit is granted, revoked or moved.
+  claim every other: Permit {
+    other == permit or @class_of(other) == before.class_of(other)
+  }
+
+  // The new class holds one more, the old one holds one fewer, and the others hold what they did.
+  claim if is_moved {
+    every each: Class {
+      @held_by(each) - before.held_by(each)
+        == if each == class { 1 } else if from == some(each) { -1 } else { 0 }
+    }
+  }
+
+  // It takes no class beyond its allowance, and never makes the reservations harder to fit.
+  claim if is_moved and @allowance_for(class) is some(most) { @held_by(class) <= most }
+  claim @owed() <= before.owed() or @reservations_fit()
+
   old_class = @holders.get(permit) else return false
   if old_class == class { return true }
   if not @may_move(old_class, class) { return false }
   if edit @lanes.get(old_class) is some(lane) { lane.held -= 1 }
+  prove owed_to(@lanes.values(), before.limit()) == before.owed() + if is_spare { 0 } else { 1 }
   if edit @lanes.get(class) is some(lane) {
     lane.held += 1
     lane.cohort.note_move(permit.number)
   }
 
   @holders[permit] = class
+  prove @owed()
+    == before.owed() + (if is_spare { 0 } else { 1 }) - (if is_within_share { 1 } else { 0 })
   true
 }
 

@@ -2,11 +2,15 @@
 
 import ./adaptive { Limiter, Outcome, Permit, Refusal }
 
-pub type Step<Class> = acquire(Class, MonotonicTime) | release(Permit, MonotonicTime, Outcome)
+pub type Step<Class> =
+  | acquire(Class, MonotonicTime)
+  | move(Permit, Class)
+  | release(Permit, MonotonicTime, Outcome)
 
 fn run_step<Class: Key + Copy + Owned>(edit limiter: Limiter<Class>, step: Step<Class>) {
   match step {
     :acquire(class, at) => _ = limiter.acquire(class, at) catch _ { return }
+    :move(permit, class) => _ = limiter.move(permit, class)
     :release(permit, at, outcome) => limiter.release(permit, at, outcome)
   }
 }
@@ -96,12 +100,14 @@ pub fn fail_at_once<Class: Key + Copy + Owned>(
 }
 
 // Whatever the other classes do, however fast they raise the limit, a paced class that waited for
-// that and then floods gets no more than it had earned, or than its share of the maximum.
+// that and then floods gets no more than it had earned, or than its share of the maximum. Nor does
+// it help to move their permits to it.
 pub fn flood_after_others<Class: Key + Copy + Owned>(
   edit limiter: Limiter<Class>,
   flooder: Class,
   others: [Step<Class>],
   count: Size,
+  to_move: [Permit],
   now: MonotonicTime,
 ) {
   spec earned = (old limiter).allowance_for(flooder) else 0
@@ -115,7 +121,7 @@ pub fn flood_after_others<Class: Key + Copy + Owned>(
     invariant limiter.held_by(flooder) == 0
     invariant limiter.allowance_for(flooder) is some(allowance) and allowance <= most
 
-    if step is :acquire(class, _) and class == flooder { continue }
+    if step is :acquire(class, _) | :move(_, class) and class == flooder { continue }
     run_step(edit limiter, step)
   }
 
@@ -125,9 +131,17 @@ pub fn flood_after_others<Class: Key + Copy + Owned>(
 
     run_step(edit limiter, :acquire(flooder, now))
   }
+
+  for permit in to_move {
+    invariant limiter.allowance_for(flooder) is some(allowance)
+      and limiter.held_by(flooder) <= allowance <= most
+
+    run_step(edit limiter, :move(permit, flooder))
+  }
 }
 
-// `new`, `acquire` and `release` each say that they never panic. This covers the other calls.
+// `new`, `acquire`, `move` and `release` each say that they never panic. This covers the other
+// calls.
 pub fn read_state<Class: Key + Copy + Owned>(
   limiter: Limiter<Class>,
   class: Class,
