@@ -327,6 +327,8 @@ pub fn Limiter.move(edit self, permit: Permit, class: Class) -> Bool {
   if old_class == class { return true }
   if not @may_move(old_class, class) { return false }
   if edit @lanes.get(old_class) is some(lane) { lane.held -= 1 }
+
+  // Leaving a reservation adds one to what's owed, and joining one takes one off.
   prove owed_to(@lanes.values(), before.limit()) == before.owed() + if is_spare { 0 } else { 1 }
   if edit @lanes.get(class) is some(lane) {
     lane.held += 1

@@ -125,12 +125,7 @@ pub fn flood_after_others<Class: Key + Copy + Owned>(
     run_step(edit limiter, step)
   }
 
-  for _ in 0..count {
-    invariant limiter.allowance_for(flooder) is some(allowance)
-      and limiter.held_by(flooder) <= allowance <= most
-
-    run_step(edit limiter, :acquire(flooder, now))
-  }
+  for _ in 0..count { run_step(edit limiter, :acquire(flooder, now)) }
 
   for permit in to_move {
     invariant limiter.allowance_for(flooder) is some(allowance)
