@@ -36,6 +36,7 @@ the permit of a request that fails or panics. Permits never expire, so one that'
 |-|-|
 | `Limiter<Class>.new(bounds, shares)` | Makes a limiter, which starts at `bounds.initial`, or else at `bounds.min`. It fails with a `SetupError` if the settings contradict each other. |
 | `acquire(class, now)` | Returns a `Permit`, or fails with `:at_limit`, `:reserved_for_others` or `:at_allowance`. |
+| `move(permit, class)` | [Moves](#moving-a-request) a permit in flight to another class, and returns whether it's now in that class. |
 | `release(permit, now, outcome)` | Takes a permit back, or returns false if it wasn't in flight. |
 | `limit()`, `min_limit()`, `max_limit()`, `in_flight()`, `reserved_for(class)`, `allowance_for(class)`, `is_held(permit)` | Read its state. |
 
@@ -54,8 +55,30 @@ the permit of a request that fails or panics. Permits never expire, so one that'
 - **Return a permit to the limiter that granted it.** Another ignores it, unless it has granted one
   with the same serial number and time.
 
-`release` takes constant time, and `acquire` at most one step for each listed class (both amortized). If any
-class is paced, a release that moves the limit or completes a count also takes a step for each listed class.
+`release` takes constant time, and `acquire` and `move` at most one step for each listed class (all amortized).
+If any class is paced, a release that moves the limit or completes a count also takes a step for each listed class.
+
+## Moving a request
+If you learn a request's real class only after it has started, call `limiter.move(permit, :bulk_export)`. The
+class may be listed or not. From then on the permit counts toward it, and the old class holds one fewer.
+- **It's the same permit,** so any copy releases it, and it can be moved again.
+- **At its release it's a request of the new class that has run since the grant.** Its whole latency is judged
+  with that class's, and its success or failure is that class's own.
+- **A move changes neither the limit, the number in flight, nor any allowance.** It takes no extra permit, so it
+  works at the limit and just after a cut, apart from the last case below.
+
+Moving a permit to the class that it's in returns true. **A move returns false, and changes nothing, if:**
+- the permit isn't in flight
+- the new class is paced, and already holds its allowance or more
+- the permit is part of its old class's reservation, the new class has none left to fill, and no unreserved permit
+  is free to take its place. The old class could otherwise be refused within its share.
+
+In the last two cases `is_held(permit)` is still true, and you still have to release it. You can try the move
+again later, or stop the request and release it as `:ignored`. If you let it run, it escapes pacing, and a success
+is judged with its old class, so release a slow one as `:ignored` too.
+
+Move a request as soon as you know its class. A paced class earns its allowance by what it holds, so it earns
+nothing from requests that are moved to it one at a time as they end.
 
 ## How the limit moves
 Successes are judged in rounds of 30, or of as many as are in flight if that's more. These sizes are
@@ -219,18 +242,25 @@ takes to see a few hundred more. Any of these avoids that:
   if it's paced, it holds less than its allowance. So pacing refuses no class that's within its share or
   isn't paced, and a flood that takes a class beyond its share leaves room for every other class to fill
   its own.
-- From when nothing is in flight until the limit moves, no class is refused within its share.
+- From when nothing is in flight until the limit moves, no class is refused within its share, whatever
+  permits are moved.
 - A refusal is `:at_limit` if the limit has been reached, `:reserved_for_others` if the free permits are
   reserved, and `:at_allowance` only if nothing else is in the way.
 - Just the classes that you mark have an allowance. It starts at `min` or the reservation, whichever is
-  larger, and is never below 1 or the reservation. No permit is granted beyond it.
+  larger, and is never below 1 or the reservation. No permit is granted or moved in beyond it.
 - An allowance rises above the reservation only when one of the class's own requests succeeds while it
   holds at least half of it, and then not beyond the room. So nothing that the other classes do lets an
   idle paced class take more than it had, or than its share of `max`.
 - An allowance falls only when the limit does, and then to its room, or to 1 if it has none. A failure that
   lowers the limit does that to every allowance that's above its room.
-- A permit stays in flight, and counts toward the class that asked for it, until it's released, whatever
-  the limit does. That class then holds one fewer, and the others hold what they did.
+- A permit stays in flight until it's released, whatever the limit does. It counts toward just one class,
+  which is the one that asked for it or that it was last moved to. At its release that class holds one fewer,
+  and the others hold what they did.
+- `move` returns whether the permit is now in that class, and returns false in just the three cases that are
+  listed above. If it does, or the permit was already there, nothing changes. Otherwise the new class holds one
+  more, the old one holds one fewer, and the others hold what they did.
+- A move changes neither the limit, the number in flight, nor any allowance. It never leaves the reservations
+  short of free permits, or shorter than they were.
 - A permit is released at most once, whatever happens in between, and a repeated release changes
   nothing. Nor does a refused request.
 - None of the limiter's calls panics, except `acquire` after it has granted 2^63 - 1 permits.
@@ -242,8 +272,8 @@ own release prove one again, put a claim on your function that calls the limiter
 **Where the proofs stop.** They don't cover running out of memory, or out of stack while comparing a class
 whose type contains itself. They're about one call at a time, and rely on a shared port to keep calls
 apart. They don't say that latency or a probe ever moves the limit, or how far a failure does. Nor do they
-say that an allowance ever grows, or which of latency and a probe lowers it. That permit numbers haven't run
-out is checked at run time.
+say that an allowance ever grows, or which of latency and a probe lowers it, or which class a latency is judged
+with. That permit numbers haven't run out is checked at run time.
 
 **Only tested:** how the limit moves within those rules, including on a simulated service whose capacity
 and speed change, or that's sent batches; that uneven latency is hardly ever refused, with a `min` from 1 to 10 and with two
@@ -252,5 +282,7 @@ class; that a climb in it is still cut, and a fall from 50 workers to 5 is met w
 probes come; that they relieve an overload, within 50,000 successes if latency is even; that they cost
 less than 3%, for even latency and ten uneven services; when and by how much an allowance grows; that a cut
 for latency lowers it, and a probe doesn't; that with paced exports of 1 or 30 seconds, under 6% or 10% of
-checkouts are refused, and exports still use most of the service; and use from several tasks and cores.
+checkouts are refused, and exports still use most of the service; that a moved request's latency, success and
+failure are its new class's, and that a healthy service admits whole batches whose requests are moved as they end;
+and use from several tasks and cores.
 The other times and rates above were measured or worked out once, and no test holds them.
