@@ -266,8 +266,9 @@ takes to see a few hundred more. Any of these avoids that:
 - None of the limiter's calls panics, except `acquire` after it has granted 2^63 - 1 permits.
 
 **These hold during a probe, and for your class type too.** `stet prove` checks them for the types that
-this project uses, and test/any_class.sh has them proved for a type of which nothing is known. To have your
-own release prove one again, put a claim on your function that calls the limiter, as test/importer.sh does.
+this project uses, and `sh slow/any_class.sh`, which is run by hand, has them proved for a type of which nothing
+is known. To have your own release prove one again, put a claim on your function that calls the limiter, as
+test/importer.sh does.
 
 **Where the proofs stop.** They don't cover running out of memory, or out of stack while comparing a class
 whose type contains itself. They're about one call at a time, and rely on a shared port to keep calls

@@ -4,6 +4,9 @@
 # `stet prove` only covers the types that this project uses. `stet publish` also proves each claim
 # for a type of which nothing is known, but only warns if it can't. So this publishes a copy to a
 # folder that's thrown away, and reads the verdict.
+#
+# It takes over a minute, so the gate doesn't run it. Run it from the project's top after any change
+# to the code or its claims.
 set -eu
 
 work=$(mktemp -d)
