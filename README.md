@@ -231,59 +231,76 @@ takes to see a few hundred more. Any of these avoids that:
 - Raise `min` to a load that you know is safe, since the limit is never cut below it.
 
 ## What's proved
-- `new` refuses its settings exactly when the bounds aren't `1 <= min <= initial <= max`, a share is
-  negative, a class is listed twice, or the shares come to more than 100. Its error names a fault that
-  they have.
+**Settings and the limit**
+- `new` fails exactly when the bounds aren't `1 <= min <= initial <= max`, a share is negative, a class is
+  listed twice, or the shares come to more than 100. Its error names a fault that the settings have.
 - The limit stays within the bounds that you gave.
 - It rises only when a success is released with at least half of the permits in use, counting that one.
 - A failure of the request that was just granted cuts it, unless it's at `min`.
-- A class that holds less than its share is admitted exactly when fewer permits are in flight than the
-  limit. Any other is admitted exactly when a permit is free beyond all of the unfilled reservations and,
-  if it's paced, it holds less than its allowance. So pacing refuses no class that's within its share or
-  isn't paced, and a flood that takes a class beyond its share leaves room for every other class to fill
-  its own.
-- From when nothing is in flight until the limit moves, no class is refused within its share, whatever
-  permits are moved.
+
+**Who's admitted**
+- A class that holds less than its share is admitted exactly when fewer permits are in flight than the limit.
+- Any other is admitted exactly when a permit is free beyond all of the unfilled reservations and, if it's
+  paced, it holds less than its allowance. So a flood can't take a permit that's reserved at that moment.
+- Pacing never refuses a class that's within its share, or one that isn't paced.
+- From when nothing is in flight until the limit next changes, no class is refused within its share, whatever
+  permits are moved. **After a change, such as a cut or a probe, it can be,** until enough running work ends.
 - A refusal is `:at_limit` if the limit has been reached, `:reserved_for_others` if the free permits are
   reserved, and `:at_allowance` only if nothing else is in the way.
-- Just the classes that you mark have an allowance. It starts at `min` or the reservation, whichever is
-  larger, and is never below 1 or the reservation. No permit is granted or moved in beyond it.
+
+**Allowances**
+- Just the classes that you mark as paced have an allowance. It starts at `min` or the reservation, whichever
+  is larger, and is never below 1 or the reservation.
+- No grant or move takes a class beyond its allowance, though a cut can leave it holding more.
 - An allowance rises above the reservation only when one of the class's own requests succeeds while it
-  holds at least half of it, and then not beyond the room. So nothing that the other classes do lets an
-  idle paced class take more than it had, or than its share of `max`.
+  holds at least half of it, and then not beyond [the room](#pacing). So whatever the other classes do, an idle
+  paced class can then take at most the allowance that it had, or its share of `max` if that's more.
 - An allowance falls only when the limit does, and then to its room, or to 1 if it has none. A failure that
   lowers the limit does that to every allowance that's above its room.
-- A permit stays in flight until it's released, whatever the limit does. It counts toward just one class,
-  which is the one that asked for it or that it was last moved to. At its release that class holds one fewer,
-  and the others hold what they did.
-- `move` returns whether the permit is now in that class, and returns false in just the three cases that are
-  listed above. If it does, or the permit was already there, nothing changes. Otherwise the new class holds one
-  more, the old one holds one fewer, and the others hold what they did.
-- A move changes neither the limit, the number in flight, nor any allowance. It never leaves the reservations
-  short of free permits, or shorter than they were.
-- A permit is released at most once, whatever happens in between, and a repeated release changes
-  nothing. Nor does a refused request.
-- None of the limiter's calls panics, except `acquire` after it has granted 2^63 - 1 permits.
+
+**Permits and moves**
+- A permit stays in flight until it's released, whatever the limit does. It counts toward just one class:
+  the one that it was last moved to, or else the one that asked for it. At its release that class holds one
+  fewer, and the others hold what they did.
+- A permit is released at most once, whatever happens in between. A repeated release changes nothing, and
+  nor does a refused request.
+- `move` returns whether the permit is now in that class. It returns false in just
+  [these three cases](#moving-a-request).
+- If it returns false, or the permit was already in that class, nothing changes. Otherwise the new class holds
+  one more, the old one holds one fewer, and the others hold what they did.
+- A move changes neither the limit, the number in flight, nor any allowance.
+- If enough permits were free to fill every reservation before a move, they still are after it. If too few
+  were, the shortfall gets no worse.
+
+None of the limiter's calls panics, except `acquire` after it has granted 2^63 - 1 permits.
 
 **These hold during a probe, and for your class type too.** `stet prove` checks them for the types that
-this project uses, and `sh slow/any_class.sh`, which is run by hand, has them proved for a type of which nothing
-is known. To have your own release prove one again, put a claim on your function that calls the limiter, as
-test/importer.sh does.
+this project uses, and `sh slow/any_class.sh`, which is run by hand, has them proved for any type. To have your
+own release prove one again, put a claim on your function that calls the limiter, as test/importer.sh does.
 
-**Where the proofs stop.** They don't cover running out of memory, or out of stack while comparing a class
-whose type contains itself. They're about one call at a time, and rely on a shared port to keep calls
-apart. They don't say that latency or a probe ever moves the limit, or how far a failure does. Nor do they
-say that an allowance ever grows, or which of latency and a probe lowers it, or which class a latency is judged
-with. That permit numbers haven't run out is checked at run time.
+**Where the proofs stop.**
+- They don't say that the limit or an allowance ever grows, that latency or a probe ever lowers the limit, or how
+  far a failure does. So a limit that's stuck, high or low, can meet them all.
+- They don't say which class a latency is judged with, or that a probe leaves allowances alone.
+- They're about one limiter. It takes another's permit for its own if the serial number and time match.
+- They're about one call at a time, and rely on a shared port to keep calls apart.
+- They don't cover running out of memory, or out of stack while comparing a class whose type contains itself.
 
-**Only tested:** how the limit moves within those rules, including on a simulated service whose capacity
-and speed change, or that's sent batches; that uneven latency is hardly ever refused, with a `min` from 1 to 10 and with two
-classes that have shares; that learning ends within 150 + 1,000 / `min` times a slow request, for one
-class; that a climb in it is still cut, and a fall from 50 workers to 5 is met within 3 seconds; when
-probes come; that they relieve an overload, within 50,000 successes if latency is even; that they cost
-less than 3%, for even latency and ten uneven services; when and by how much an allowance grows; that a cut
-for latency lowers it, and a probe doesn't; that with paced exports of 1 or 30 seconds, under 6% or 10% of
-checkouts are refused, and exports still use most of the service; that a moved request's latency, success and
-failure are its new class's, and that a healthy service admits whole batches whose requests are moved as they end;
-and use from several tasks and cores.
+**Only tested:**
+- **The limit:** how it moves within those rules, including on a simulated service whose capacity and speed
+  change, or that's sent batches.
+- **Uneven latency:** it's hardly ever refused once it's been learned, with a `min` from 1 to 10 and with two
+  classes that have shares. For one class whose requests arrive steadily, learning ends within
+  150 + 1,000 / `min` times a slow request. A climb is still cut, and a fall from 50 workers to 5 is met within
+  3 seconds.
+- **Probes:** when they come, and that they relieve an overload, within 50,000 successes if latency is even.
+  They cost less than 3%, for even latency and ten uneven services.
+- **Pacing:** when and by how much an allowance grows. A cut for latency lowers it, and a probe doesn't. With
+  paced exports of 1 or 30 seconds, under 6% or 10% of checkouts are refused, and exports still use most of the
+  service.
+- **Moves:** a moved request's latency, success and failure are its new class's, and a healthy service admits
+  whole batches whose requests are moved as they end.
+- **Use from several tasks and cores.**
+
 The other times and rates above were measured or worked out once, and no test holds them.
+[REVIEWS.md](REVIEWS.md) has cases in which the limit moves far later than this page says, or not at all.
