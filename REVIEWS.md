@@ -57,3 +57,68 @@ in the cases of the ticket on moves: 10 to 100, starting at 100, with checkouts 
   take the limit to 64. The next is refused, though checkouts hold nothing.
 - **A limiter can take another's permit for its own.** If two each grant their first permit at the same `now`, as a
   crawler with one for each host might, either permit moves and releases the other.
+
+## 2027-01-07, at da2c467
+A second look, where the review above didn't go, again from a program of my own with simulated time. I tried probes
+beside long or `:ignored` requests, slow requests that come in runs, pacing with 10 to 200 workers, several limiters
+on one backend, and pauses. I found nothing wrong with lognormal or Pareto latency, a clock that ticks every 1 or
+16 ms, a million permits in flight, 1,000 listed classes, README.md's example or the demo. Nothing panicked.
+A service that pauses for a tenth of each second has 6 to 8% refused, which seems fair.
+
+### Bugs
+These are numbered on from those above, which I didn't try again. Work varies evenly by 20% either way. Each bug
+showed with at least three seeds.
+
+**4. With long exports running, probes shut checkouts out of a healthy service for a minute or more, again and again.**
+- **Input.** `Bounds { min: 10, max: 100, initial: 100 }`. Checkouts have 30% and take 20 ms. Exports have 0%, are
+  paced and take 120 s. After each release, exports are topped up to 70 if they can be, and then checkouts take
+  every permit that they can. There's no queue, and all succeed. Run it for four hours, so that the allowance has
+  long been 70, and count the last.
+- **Right answer.** Over 97% of the 5.4 million checkouts that are served with a `min` of 100. README.md says that
+  probes cost a healthy service "less than 3% of what it would serve at `max`", and see rules 10 and 14. It allows
+  for a refusal within a share after a probe, but not for this cost.
+- **What happened.** 2.8 to 3.0 million were served, a loss of 44 to 49%. The limit kept dropping to 50, and no
+  checkout was admitted for up to 81 s at a time, though they held nothing. With 60 unpaced exports of 600 s, the
+  first hour's loss was about 90%, and a lockout lasted over 8 minutes. It can happen without a flood of checkouts:
+  when they came at random, 1,000 a second, the three seeds had 0.8%, 2.8% and 37% refused, against 0.8% with a
+  `min` of 100. With exports of 30 s, that was 1.8%, but with lockouts of 9 to 13 s.
+
+**5. If slow requests come in runs, a healthy service has 20 to 40% of its requests refused for good.**
+- **Input.** `Bounds { min: 10, max: 2000 }`, and no shares. A request arrives every 2 ms for an hour, and is dropped
+  if it's refused. The first 50 of each 500 take 500 ms and the rest take 5 ms, as when cache entries expire together.
+  There's no queue, and all succeed.
+- **Right answer.** Hardly any are refused once that's been learned (rule 8). README.md's one condition is that "at
+  least about one request in 100 is a slow one". Here it's one in ten, and every second is like the last.
+- **What happened.** In the second half hour 39 to 40% were refused, and the limit ended at 12 to 35. Runs of random
+  length and spacing, still one request in ten, had 19 to 21% refused if they averaged 20 requests, and 23 to 25% if
+  they averaged 50. When each request was slow by its own chance of one in ten, under 0.1% were.
+
+**6. An overload from batches is never relieved if each batch has an invalid request that ends first.**
+- **Input.** `Bounds { min: 10, max: 200, initial: 200 }`, and no shares. A caller takes every permit, waits for them
+  all, and repeats. One request in 20, at random, is invalid, and is released as `:ignored` after 1 ms, as README.md
+  says to. The rest queue for 10 workers that take 10 ms, and succeed.
+- **Right answer.** A probe, and then a lower limit (rule 9). Every batch takes every permit at `max`, so this isn't
+  one of the "queues that stay". With no invalid requests, the limit first falls after 70,000 successes, and
+  latency comes down to 15 ms.
+- **What happened.** The limit never left 200 in 3.6 million successes, which is an hour, and latency stayed at 99 ms.
+  One invalid request in each batch is enough. With `max` and `initial` at 1,000, so is one in 100, and latency stayed
+  at 500 ms.
+
+**7. Releasing misses as `:ignored`, as README.md advises, makes probes cost 20% or more.** This may share a cause with 4.
+- **Input.** `Bounds { min: 10, max: 100, initial: 100 }`, and no shares. For 300 s, callers take every permit that
+  they can, with no queue. One request in 1,000, at random, takes 10 s and is released as `:ignored`. The rest succeed
+  in 5 ms.
+- **Right answer.** Over 97% of the 2.0 million that are served with a `min` of 100 (README.md, rule 10). Every
+  latency that the limiter is told to learn from is even, and "Rarer slow requests" says that this avoids needless
+  refusals.
+- **What happened.** 1.6 million were served. The limit was halved about 80 times, and nothing at all was admitted for up
+  to 6 s at a time. With hits of 1 ms the loss was 35%, and with one miss of 5 s in 100 it was 5 to 7%.
+
+### For the owner to decide
+README.md and NOTES.md don't name these, but an owner could fairly accept them.
+- **Several limiters in front of one backend leave it overloaded,** as the replicas of a gateway would. Each had
+  bounds of 1 to 200 and a flood of callers, and they shared 50 workers of about 10 ms. From the fifth minute to the
+  tenth, latency was 13 to 15 ms with one or two limiters, 89 to 122 ms with four, and 161 to 287 ms with eight.
+- **Pacing protects a small service much less than README.md's 7% suggests** (rule 14). With bounds of 10 to 500,
+  checkouts of 20 ms at 30% and a flood of paced 30 s exports, 20 workers had 11 to 13% of checkouts refused. Ten
+  workers had 22 to 24% refused, though there were only 20 checkouts a second.
