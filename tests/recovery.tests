@@ -100,3 +100,66 @@ test "an overload that comes a quiet minute after a slow spell is cut" {
   world.run(overload, began + 60s - world.now)
   expect world.run(overload, 60s) < 30ms
 }
+
+type Callers = Int where 1 <= it <= 1000
+type SlowMs = Int where 100 <= it <= 10_000
+type Latencies = Int where 1 <= it <= 40
+type Speedup = Int where 5 <= it <= 50
+type LowMin = Int where 1 <= it <= 10
+
+// How a slow spell ends. In a `collapse`, latency climbs until it's cut, and then requests fail.
+type Ending = smooth | outage | collapse
+
+// Returns the slowest latency that the spell had.
+fn World.end_spell(edit self, slow: Spell, ending: Ending) -> Duration {
+  if ending is :smooth { return slow.work }
+  worse = Spell { ..slow, work: slow.work * 3 }
+  if ending is :collapse {
+    (limit, deadline) = (@limiter.limit(), @now + slow.work * 50)
+    while @limiter.limit() >= limit and @now < deadline { @step(worse) }
+    @step(worse)
+  }
+
+  while @limiter.limit() > @limiter.min_limit() { @step(slow, :failed) }
+  while @limiter.in_flight() > 0 { @step(Spell { ..slow, callers: 0 }, :failed) }
+  if ending is :collapse { worse.work } else { slow.work }
+}
+
+// Gives the limiter as many requests as it would need to learn a new service.
+fn World.learn(edit self, spell: Spell) {
+  for _ in 0..200 { @step(spell) }
+  @run(spell, spell.work * 10)
+}
+
+test "a few of the old latencies after a fall, the limit can move, however the load has changed" (
+  before: (Callers, SlowMs, Latencies),
+  ending: Ending,
+  callers: Callers,
+  speedup: Speedup,
+  min_limit: LowMin,
+  seed: u32,
+) {
+  set_time_limit(120s)
+  slow = Spell { callers: before.0, work: before.1 * 1ms }
+  quick = Spell { callers, work: slow.work / speedup }
+  var world = World.new(Bounds { min: min_limit, max: 1_000_000, initial: 1000 }, seed)
+  world.run(slow, slow.work * before.2)
+  old_latency = world.end_spell(slow, ending)
+  world.run(quick, old_latency * 5)
+  world.learn(quick)
+
+  // Latency is still well below the slow spell's, but it has climbed.
+  var overloaded = copy world, is_cut = false
+  for _ in 0..3000 {
+    limit = overloaded.limiter.limit()
+    overloaded.step(Spell { ..quick, work: quick.work * 3 })
+    if overloaded.limiter.limit() < limit { is_cut = true }
+  }
+
+  // Too few callers leave the limit at its minimum, with nothing to cut.
+  if 2 * callers >= min_limit { expect is_cut }
+
+  limit = world.limiter.limit()
+  world.learn(Spell { ..quick, callers: limit })
+  expect world.limiter.limit() > limit
+}
