@@ -419,7 +419,7 @@ pub fn Limiter.release(
   }
 
   match outcome {
-    :succeeded => @learn_from_success(class, now - permit.granted_at, in_flight)
+    :succeeded => @learn_from_success(class, now - permit.granted_at, now, in_flight)
     :failed => @learn_from_failure(class, permit)
     :ignored => {}
   }
@@ -427,7 +427,13 @@ pub fn Limiter.release(
   true
 }
 
-fn Limiter.learn_from_success(edit self, class: Class, latency: Duration, in_flight: Size) {
+fn Limiter.learn_from_success(
+  edit self,
+  class: Class,
+  latency: Duration,
+  now: MonotonicTime,
+  in_flight: Size,
+) {
   claim @min_limit() == old @min_limit() and @max_limit() == old @max_limit()
   claim if @limit() > old @limit() { 2 * in_flight >= old @limit() }
   claim if @limit() == old @limit() { @owed() == old @owed() }
@@ -447,7 +453,7 @@ fn Limiter.learn_from_success(edit self, class: Class, latency: Duration, in_fli
   peers = @lanes.get(class)?.peers()
   kind: Class? = if peers is none { none } else { class }
   limit = @limit()
-  is_cut = @estimate.note_success(kind, latency, in_flight, peers: peers else @in_flight())
+  is_cut = @estimate.note_success(kind, latency, now, in_flight, peers: peers else @in_flight())
   if @paced_count == 0 { return }
 
   if @estimate.limit != limit {

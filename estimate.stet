@@ -59,6 +59,7 @@ pub fn Estimate.note_success(
   edit self,
   kind: Kind,
   latency: Duration,
+  now: MonotonicTime,
   in_flight: Size,
   peers: Size,
 ) -> ignorable Bool {
@@ -73,7 +74,7 @@ pub fn Estimate.note_success(
   var is_cut = false
   if to_skip == 0 {
     limit = @limit
-    if @measure(kind, latency, in_flight, peers) is some(reading) { @judge(reading) }
+    if @measure(kind, latency, now, in_flight, peers) is some(reading) { @judge(reading, now) }
     is_cut = @limit < limit
     @advance_probe(kind, latency, in_flight)
   }
@@ -100,11 +101,12 @@ fn Estimate.measure(
   edit self,
   kind: Kind,
   latency: Duration,
+  now: MonotonicTime,
   in_flight: Size,
   peers: Size,
 ) -> Reading? {
   edit baseline = @baselines.get_or_insert(kind, Baseline.new())
-  slowdown = try baseline.observe(latency, @unevenness, load: peers)
+  slowdown = try baseline.observe(latency, now, @unevenness, load: peers)
   if @probe is some(probe) { @round.allow_for_fall_from(probe.old_load) }
   @round.add(slowdown, in_flight, @suspected_unevenness())
 }
@@ -114,7 +116,7 @@ fn Estimate.measure(
 fn Estimate.suspected_unevenness(self) -> F64 { max(@unevenness, @before_cut?.unevenness else 0.0) }
 
 // Each cut for latency is also an experiment, and the next reading says if the baselines are right.
-fn Estimate.judge(edit self, reading: Reading) {
+fn Estimate.judge(edit self, reading: Reading, now: MonotonicTime) {
   // A probe holds the limit still, and only a climb interrupts it.
   if @probe is not none and reading.agrees() { return }
   if reading.has_fallen() or not reading.agrees() { @restart_watch() }
@@ -129,7 +131,7 @@ fn Estimate.judge(edit self, reading: Reading) {
 
   if reading.has_fallen() {
     // A rise would fill the gap with a queue, which the baselines would then come down to meet.
-    for _, edit baseline in @baselines { baseline.lower() }
+    for _, edit baseline in @baselines { baseline.lower(now) }
   } else if reading.agrees() {
     @unevenness = max(reading.unevenness, unless_slight(faded(@unevenness, reading)))
     if before_cut is not none and @unevenness > 0.0 {

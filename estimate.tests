@@ -1,3 +1,5 @@
+const start = MonotonicTime.distant_past()
+
 fn reading(slowdown: F64, load: F64 = 10.0, unevenness: F64 = 0.0) -> Reading {
   Reading { slowdown, error: 0.0, load, unevenness }
 }
@@ -17,7 +19,7 @@ test "each climb is cut twice before it's accepted" {
   var estimate = starting_at(1000)
   for limits in [[400, 160, 160], [64, 26, 26]] {
     for limit in limits {
-      estimate.judge(reading(4.0, load: F64(estimate.limit)))
+      estimate.judge(reading(4.0, load: F64(estimate.limit)), start)
       expect estimate.limit == limit
     }
   }
@@ -28,23 +30,23 @@ type Setback = nothing | failure | climb
 test "a rise that's waiting for a busy moment is lost to a failure or a climb" {
   (setback, limit) = each((Setback.nothing, 110), (Setback.failure, 100), (Setback.climb, 40))
   var estimate = starting_at(100)
-  estimate.judge(reading(1.0))
+  estimate.judge(reading(1.0), start)
   match setback {
     :nothing => {}
     :failure => estimate.note_failure()
-    :climb => estimate.judge(reading(4.0))
+    :climb => estimate.judge(reading(4.0), start)
   }
 
-  estimate.note_success(0, 10ms, in_flight: 100, peers: 99)
+  estimate.note_success(0, 10ms, start, in_flight: 100, peers: 99)
   expect estimate.limit == limit
 }
 
 test "unevenness outlasts a few even rounds, and is forgotten after many" {
   var estimate = starting_at(100)
-  estimate.judge(reading(1.0, unevenness: 10.0))
-  for _ in 0..5 { estimate.judge(reading(1.0)) }
+  estimate.judge(reading(1.0, unevenness: 10.0), start)
+  for _ in 0..5 { estimate.judge(reading(1.0), start) }
   expect estimate.unevenness > 7.0
-  for _ in 0..60 { estimate.judge(reading(1.0)) }
+  for _ in 0..60 { estimate.judge(reading(1.0), start) }
   expect estimate.unevenness == 0.0
 }
 
@@ -56,10 +58,13 @@ test "once latency has been even for a while, a climb is cut at once, however un
   load: Load,
 ) {
   var estimate = starting_at(1000)
-  estimate.judge(reading(1.0, unevenness: F64(unevenness)))
+  estimate.judge(reading(1.0, unevenness: F64(unevenness)), start)
 
   // This allows for a baseline and a few rounds of the old length.
-  for _ in 0..50_000 + 500 * unevenness { estimate.note_success(0, 10ms, load, peers: load - 1) }
-  for _ in 0..200 { estimate.note_success(0, 20ms, load, peers: load - 1) }
+  for _ in 0..50_000 + 500 * unevenness {
+    estimate.note_success(0, 10ms, start, load, peers: load - 1)
+  }
+
+  for _ in 0..200 { estimate.note_success(0, 20ms, start, load, peers: load - 1) }
   expect estimate.limit < 1000
 }

@@ -48,7 +48,7 @@ pub type Baseline {
   usual: F64 = F64.infinity(),  // During the warm-up, this is the highest that it may come out.
   is_warm: Bool = false,
   peak_load: Size = 0,
-  to_settle: F64 = 0.0,  // The total latency to leave unmeasured before the warm-up.
+  settles_at: MonotonicTime = MonotonicTime.distant_past(),  // The warm-up waits until then.
 }
 
 pub fn Baseline.new() -> Baseline { Baseline {} }
@@ -58,14 +58,12 @@ pub fn Baseline.new() -> Baseline { Baseline {} }
 pub fn Baseline.observe(
   edit self,
   latency: Duration,
+  now: MonotonicTime,
   unevenness: F64 = 0.0,
   load: Size = 0,
 ) -> F64? {
+  if now < @settles_at { return none }
   micros = to_micros(latency)
-  if @to_settle > 0.0 {
-    @to_settle -= micros
-    return none
-  }
 
   // A batch finishes from quickest to slowest, so a fair mean has to span several whole ones.
   @peak_load = max(@peak_load, load)
@@ -86,9 +84,10 @@ pub fn Baseline.observe(
 pub fn Baseline.refine(edit self) { self = Baseline { usual: @usual * tolerated_slowdown } }
 
 // Repeats the warm-up for a baseline that's far too high, once the slow requests that are still
-// running have had time to finish. Latencies add up to the time that passes times the load.
-pub fn Baseline.lower(edit self) {
-  self = Baseline { usual: @usual, to_settle: settling_time * @average * F64(@peak_load) }
+// running have had time to finish.
+pub fn Baseline.lower(edit self, now: MonotonicTime) {
+  wait = 1us * (settling_time * @average).to_int_clamped(0, Int.max_value())
+  self = Baseline { usual: @usual, settles_at: now + wait }
 }
 
 // What a round of `size` requests showed. `error` is the standard error of the mean `slowdown`, and

@@ -1,25 +1,27 @@
+const start = MonotonicTime.distant_past()
+
 fn warmed_up(latency: Duration) -> Baseline {
   var baseline = Baseline.new()
-  for _ in 0..50 { expect baseline.observe(latency) is none }
+  for _ in 0..50 { expect baseline.observe(latency, start) is none }
   baseline
 }
 
 test "a baseline doesn't rise, however long latency stays high" {
   var baseline = warmed_up(10ms)
-  for _ in 0..5000 { expect baseline.observe(30ms) == 3.0 }
+  for _ in 0..5000 { expect baseline.observe(30ms, start) == 3.0 }
 }
 
 test "a baseline follows a service that gets faster, but not one quick request" {
   var baseline = warmed_up(10ms)
-  _ = baseline.observe(0ms)
-  expect baseline.observe(10ms) is some(after_one) and after_one < 1.02
-  for _ in 0..5000 { _ = baseline.observe(5ms) }
-  expect baseline.observe(10ms) is some(after_many) and 1.99 < after_many <= 2.0
+  _ = baseline.observe(0ms, start)
+  expect baseline.observe(10ms, start) is some(after_one) and after_one < 1.02
+  for _ in 0..5000 { _ = baseline.observe(5ms, start) }
+  expect baseline.observe(10ms, start) is some(after_many) and 1.99 < after_many <= 2.0
 }
 
 test "requests that take no time have a slowdown of 1" {
   var baseline = warmed_up(0s)
-  expect baseline.observe(0s) == 1.0
+  expect baseline.observe(0s, start) == 1.0
 }
 
 test "a round has 30 requests, or as many as were in flight" {
@@ -65,8 +67,11 @@ test "with uneven latency, a round is longer unless it's brief or the climb is s
 
 test "a baseline for uneven latency is measured over more requests" {
   var baseline = Baseline.new()
-  for _ in 0..1500 { expect baseline.observe(10ms, unevenness: 10.0) is none }
-  expect baseline.observe(10ms, unevenness: 20.0) == 1.0
+  for _ in 0..1500 {
+    expect baseline.observe(10ms, start, unevenness: 10.0) is none
+  }
+
+  expect baseline.observe(10ms, start, unevenness: 20.0) == 1.0
 }
 
 test "refining a baseline corrects it, but doesn't accept an overload" {
@@ -74,8 +79,8 @@ test "refining a baseline corrects it, but doesn't accept an overload" {
   (latency, warm_up, slowdown) = each((5ms, 50, 1.0), (14ms, 50, 1.0), (60ms, 13, 4.0))
   var baseline = warmed_up(10ms)
   baseline.refine()
-  for _ in 0..warm_up { expect baseline.observe(latency) is none }
-  expect baseline.observe(latency) == slowdown
+  for _ in 0..warm_up { expect baseline.observe(latency, start) is none }
+  expect baseline.observe(latency, start) == slowdown
 }
 
 test "one straggler confirms an unevenness that was expected, and adds nothing to it" {
@@ -86,9 +91,9 @@ test "one straggler confirms an unevenness that was expected, and adds nothing t
 
 test "a baseline for uneven latency doesn't follow a lucky stretch far" {
   var baseline = Baseline.new()
-  for _ in 0..10_000 { _ = baseline.observe(10ms, unevenness: 10.0) }
-  for _ in 0..300 { _ = baseline.observe(1ms, unevenness: 10.0) }
-  expect baseline.observe(10ms, unevenness: 10.0) is some(slowdown) and slowdown < 1.05
+  for _ in 0..10_000 { _ = baseline.observe(10ms, start, unevenness: 10.0) }
+  for _ in 0..300 { _ = baseline.observe(1ms, start, unevenness: 10.0) }
+  expect baseline.observe(10ms, start, unevenness: 10.0) is some(slowdown) and slowdown < 1.05
 }
 
 test "a fall in load takes more evidence to pass for a climb in uneven latency" {
@@ -104,7 +109,7 @@ test "a baseline is measured over three batches, and doesn't follow the quick st
   for batch in 0..20 {
     for left in reverse 0..1000 {
       latency = if left >= 500 { 5ms } else { 15ms }
-      slowdown = baseline.observe(latency, load: left + 1)
+      slowdown = baseline.observe(latency, start, load: left + 1)
       expect (slowdown is none) == (batch < 3)
       if left == 0 and slowdown is some(slowest) { expect 1.49 < slowest < 1.65 }
     }
@@ -113,8 +118,8 @@ test "a baseline is measured over three batches, and doesn't follow the quick st
 
 test "a baseline doesn't follow the quick start of a batch that's larger than any before" {
   var baseline = warmed_up(10ms)
-  for left in reverse 500..1000 { _ = baseline.observe(5ms, load: left) }
-  expect baseline.observe(10ms) == 1.0
+  for left in reverse 500..1000 { _ = baseline.observe(5ms, start, load: left) }
+  expect baseline.observe(10ms, start) == 1.0
 }
 
 test "the slow end of a batch isn't a round by itself" {
