@@ -68,8 +68,8 @@ pub fn Estimate.note_success(
   claim @min_limit == old @min_limit and @max_limit == old @max_limit
 
   // The first requests to finish are the quickest, and would make the baseline too low. Those that
-  // were running at a cut show the load from before it.
-  to_skip = @to_skip else in_flight
+  // were running at a cut show the load from before it, but they may have failed since.
+  to_skip = min(@to_skip else in_flight, in_flight)
   @to_skip = max(to_skip - 1, 0)
   var is_cut = false
   if to_skip == 0 {

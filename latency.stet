@@ -23,6 +23,10 @@ const baseline_stretch = 3.0
 // After latency falls, this many of the old latencies pass before a baseline is measured again.
 const settling_time = 2.0
 
+// A streak has to be as long as this many rounds at its own load. When the load rises, the quick
+// requests finish first, and can fill one.
+const streak_rounds = 3.0
+
 // The fewest requests that a round is judged on.
 const min_round_size = 30
 
@@ -49,7 +53,11 @@ pub type Baseline {
   is_warm: Bool = false,
   peak_load: Size = 0,
   settles_at: MonotonicTime = MonotonicTime.distant_past(),  // The warm-up waits until then.
+  streak: Streak = Streak {},
 }
+
+// The latest requests in a row that were far quicker than a baseline.
+type Streak { size: F64 = 0.0, peak_load: Size = 0 }
 
 pub fn Baseline.new() -> Baseline { Baseline {} }
 
@@ -64,6 +72,10 @@ pub fn Baseline.observe(
 ) -> F64? {
   if now < @settles_at { return none }
   micros = to_micros(latency)
+  if @has_fallen_with_load(micros, unevenness, load) {
+    @lower(now)
+    return none
+  }
 
   // A batch finishes from quickest to slowest, so a fair mean has to span several whole ones.
   @peak_load = max(@peak_load, load)
@@ -77,6 +89,20 @@ pub fn Baseline.observe(
   if @samples >= needed or @samples * @average >= needed * @usual { @is_warm = true }
   if @samples >= needed and @average < @usual { @usual = @average }
   if was_warm { micros / @usual } else { none }
+}
+
+// A warm-up or a round that began under a heavy load takes far longer under a light one, and would
+// show a fall too late. So a streak shows it instead.
+fn Baseline.has_fallen_with_load(edit self, micros: F64, unevenness: F64, load: Size) -> Bool {
+  if micros * tolerated_slowdown >= min(@average, @usual) {
+    @streak = Streak {}
+    return false
+  }
+
+  @streak = Streak { size: @streak.size + 1.0, peak_load: max(@streak.peak_load, load) }
+  round_size = max(min_round_size, @streak.peak_load)
+  @peak_load > 2 * round_size
+    and @streak.size >= streak_rounds * F64(round_size) * (1.0 + unevenness)
 }
 
 // Repeats the warm-up for a baseline that's roughly right. It can rise only as far as the

@@ -131,6 +131,27 @@ fn World.learn(edit self, spell: Spell) {
   @run(spell, spell.work * 10)
 }
 
+fn World.expect_to_recover(edit self, slow: Spell, ending: Ending, quick: Spell) {
+  old_latency = @end_spell(slow, ending)
+  @run(quick, old_latency * 5)
+  @learn(quick)
+
+  // Latency is still well below the slow spell's, but it has climbed.
+  var overloaded = copy self, is_cut = false
+  for _ in 0..3000 {
+    limit = overloaded.limiter.limit()
+    overloaded.step(Spell { ..quick, work: quick.work * 3 })
+    if overloaded.limiter.limit() < limit { is_cut = true }
+  }
+
+  // Too few callers leave the limit at its minimum, with nothing to cut.
+  if 2 * quick.callers >= @limiter.min_limit() { expect is_cut }
+
+  limit = @limiter.limit()
+  @learn(Spell { ..quick, callers: limit })
+  expect @limiter.limit() > limit
+}
+
 test "a few of the old latencies after a fall, the limit can move, however the load has changed" (
   before: (Callers, SlowMs, Latencies),
   ending: Ending,
@@ -144,22 +165,13 @@ test "a few of the old latencies after a fall, the limit can move, however the l
   quick = Spell { callers, work: slow.work / speedup }
   var world = World.new(Bounds { min: min_limit, max: 1_000_000, initial: 1000 }, seed)
   world.run(slow, slow.work * before.2)
-  old_latency = world.end_spell(slow, ending)
-  world.run(quick, old_latency * 5)
-  world.learn(quick)
+  world.expect_to_recover(slow, ending, quick)
+}
 
-  // Latency is still well below the slow spell's, but it has climbed.
-  var overloaded = copy world, is_cut = false
-  for _ in 0..3000 {
-    limit = overloaded.limiter.limit()
-    overloaded.step(Spell { ..quick, work: quick.work * 3 })
-    if overloaded.limiter.limit() < limit { is_cut = true }
-  }
-
-  // Too few callers leave the limit at its minimum, with nothing to cut.
-  if 2 * callers >= min_limit { expect is_cut }
-
-  limit = world.limiter.limit()
-  world.learn(Spell { ..quick, callers: limit })
-  expect world.limiter.limit() > limit
+test "a lone caller doesn't have to finish what was being measured for a crowd" {
+  (ending, span) = each((Ending.collapse, 200ms), (Ending.smooth, 200ms), (Ending.smooth, 4s))
+  slow = Spell { callers: each(166, 1000), work: 100ms }
+  var world = World.new(Bounds { min: 1, max: 1_000_000, initial: 1000 }, 0)
+  world.run(slow, span)
+  world.expect_to_recover(slow, ending, Spell { callers: 1, work: 20ms })
 }
