@@ -3,9 +3,15 @@
 
 import adaptive { Bounds, Limiter, Permit, Share }
 
-// How long a worker takes. `uniform` is from half of its mean to 1.5 times it. With `cached`, one
-// request in so many takes the time that's given, and the others take 2 ms.
-type Work = constant(Duration) | uniform(Duration) | exponential(Duration) | cached(Int, Duration)
+// How long a worker takes. `uniform` is from half of its mean to 1.5 times it, and `steady` is
+// within 20% of it. With `cached`, one request in so many takes the time that's given, and the
+// others take 2 ms.
+type Work =
+  | constant(Duration)
+  | uniform(Duration)
+  | steady(Duration)
+  | exponential(Duration)
+  | cached(Int, Duration)
 
 // `greedy` callers take every permit that they can, and `batched` ones do when none is in flight.
 // `paced` ones drop a request that's refused.
@@ -20,6 +26,7 @@ data Service {
   callers: Callers = :greedy,
   exports_one_in: Int? = none,
   failing_one_in: Int? = none,
+  invalid_percent: Int = 0,  // These need no worker, and are released as ignored after 1 ms.
 }
 
 data Job { permit: Permit, class: Traffic, number: Int, granted: MonotonicTime }
@@ -52,6 +59,7 @@ type World {
   next_arrival: MonotonicTime = MonotonicTime.distant_past(),
   queue: Deque<Job> = Deque(),
   running: Heap<Running> = Heap(),
+  invalid: Deque<Running> = Deque(),
   granted: Int = 0,
 }
 
@@ -66,11 +74,17 @@ fn World.new(service: Service, seed: Int, min_limit: Int = 10, max_limit: Int = 
 
 fn ends_first(a: Running, b: Running) -> Bool { (a.ends, a.job.number) < (b.ends, b.job.number) }
 
-fn World.draw_work(edit self) -> Duration {
+fn World.next_draw(edit self) -> ignorable Int {
   @draw = @draw * 48271 % 2147483647
+  @draw
+}
+
+fn World.draw_work(edit self) -> Duration {
+  @next_draw()
   match @service.work {
     :constant(work) => work
     :uniform(mean) => mean * (5000 + @draw % 10_001) / 10_000
+    :steady(mean) => mean * (8000 + @draw % 4001) / 10_000
     :exponential(mean) => {
       factor = -(F64(@draw) / 2147483647.0).ln()
       Duration.from_float_seconds(mean.float_seconds() * factor) else panic("the work is finite")
@@ -85,7 +99,13 @@ fn is_picked(number: Int, one_in: Int?) -> Bool { one_in is some(period) and num
 fn World.offer(edit self) -> Bool {
   class: Traffic = if is_picked(@granted, @service.exports_one_in) { :export } else { :lookup }
   permit = @limiter.acquire(class, @now) catch _ { return false }
-  @queue.push_back(Job { permit, class, number: @granted, granted: @now })
+  job = Job { permit, class, number: @granted, granted: @now }
+  if @service.invalid_percent > 0 and @next_draw() % 100 < @service.invalid_percent {
+    @invalid.push_back(Running { job, ends: @now + 1ms })
+  } else {
+    @queue.push_back(job)
+  }
+
   @granted += 1
   true
 }
@@ -110,6 +130,12 @@ fn World.step(edit self, deadline: MonotonicTime, edit report: Report) {
   }
 
   next = min(@running.peek()?.ends else deadline, deadline)
+  if @invalid.first()?.ends is some(ends) and ends < next and @invalid.pop_front() is some(done) {
+    @wait_until(ends, edit report)
+    @limiter.release(done.job.permit, @now, :ignored)
+    return
+  }
+
   if @service.callers is :paced(gap) and @next_arrival < next {
     @wait_until(@next_arrival, edit report)
     @next_arrival += gap
@@ -247,6 +273,15 @@ test "an overload from batches is relieved" {
   _ = world.run(50_000)
   report = world.run(30_000)
   expect report.total_latency / report.ended < 20ms and report.busy_workers() > 7.0
+}
+
+test "an overload from batches is relieved if one request in 20 is invalid" {
+  service = Service { workers: 10, work: :steady(10ms), callers: :batched, invalid_percent: 5 }
+  var world = World.new(service, each(1, 2, 3), max_limit: 200)
+  expect world.run(150_000).lowest_limit < 200
+  _ = world.run(100_000)
+  report = world.run(50_000)
+  expect report.total_latency / report.ended < 30ms
 }
 
 test "an overload with uneven latency is relieved in the end" {
