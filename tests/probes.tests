@@ -284,6 +284,36 @@ test "an overload from batches is relieved if one request in 20 is invalid" {
   expect report.total_latency / report.ended < 30ms
 }
 
+type UpToHalf = Int where 0 <= it <= 50
+type BatchLimit = Int where 150 <= it <= 300
+type FewWorkers = Int where 2 <= it <= 10
+
+test "an overload is relieved with up to half of the requests invalid, however they're sent" (
+  invalid_percent: UpToHalf,
+  is_batched: Bool,
+  max_limit: BatchLimit,
+  workers: FewWorkers,
+  seed: Seed,
+) {
+  set_time_limit(120s)
+  callers: Callers = if is_batched { :batched } else { :greedy }
+  service = Service { workers, work: :steady(10ms), callers, invalid_percent }
+  var world = World.new(service, seed, min_limit: 1, max_limit: max_limit)
+  _ = world.run(150_000)
+  report = world.run(10_000)
+  expect report.total_latency / report.ended < 30ms
+}
+
+// With most of a batch invalid, no success finds half of the permits in use, so a limit that was
+// lowered could never rise again.
+test "a healthy service keeps its limit, however many of a batch are invalid" {
+  set_time_limit(120s)
+  invalid_percent = each(5, 45, 50, 55, 60, 70, 90)
+  service = Service { workers: 200, work: :steady(10ms), callers: :batched, invalid_percent }
+  var world = World.new(service, each(1, 2, 3), max_limit: 200)
+  expect world.run(100_000).mean_limit() > 0.97 * 200.0
+}
+
 test "an overload with uneven latency is relieved in the end" {
   set_time_limit(120s)
   work =
