@@ -11,7 +11,7 @@ must only panic explicitly
 part allowances
 
 import ./cohort { Cohort }
-import ./estimate { Estimate }
+import ./estimate { Estimate, Load }
 import ./pace { Pace }
 
 // The right to run one request. It can be copied, since only its first release counts.
@@ -76,6 +76,7 @@ pub port type Limiter<Class: Key + Copy + Owned> {
   holders: Map<Permit, Class> = Map(),  // The permits that are in flight.
   next_number: Int = 0,
   first_since_backoff: Int = 0,  // Permits numbered below this predate the last cut for a failure.
+  was_full: Bool = false,        // A release has found every permit in use since the last success.
 }
   claim every permit, _ in @holders { permit.number < @next_number }
   claim @first_since_backoff <= @next_number
@@ -413,6 +414,7 @@ pub fn Limiter.release(
 
   in_flight = @in_flight()
   class = @holders.swap_remove(permit) else return false
+  if in_flight >= @limit() { @was_full = true }
   if edit @lanes.get(class) is some(lane) {
     lane.held -= 1
     lane.cohort.note_release(permit.number, @next_number, @holders.size, lane.held)
@@ -453,7 +455,13 @@ fn Limiter.learn_from_success(
   peers = @lanes.get(class)?.peers()
   kind: Class? = if peers is none { none } else { class }
   limit = @limit()
-  is_cut = @estimate.note_success(kind, latency, now, in_flight, peers: peers else @in_flight())
+  load = Load {
+    in_flight,
+    peers: peers else @in_flight(),
+    was_full: replace(edit @was_full, false),
+  }
+
+  is_cut = @estimate.note_success(kind, latency, now, load)
   if @paced_count == 0 { return }
 
   if @estimate.limit != limit {

@@ -28,6 +28,13 @@ const unevenness_kept = 0.95
 // A round of this many requests can't lack slow ones by luck, if at least one in 100 is slow.
 const telling_size = 2000.0
 
+// The permits in use when a request succeeded.
+pub data Load {
+  in_flight: Size,         // This includes that request.
+  peers: Size,             // The most others of its kind that may be among them.
+  was_full: Bool = false,  // Callers have had every permit since the success before.
+}
+
 // Each Kind of request has its own baseline, so that a change in the mix doesn't look like
 // overload.
 pub type Estimate<Kind: Key + Copy + Owned> {
@@ -52,37 +59,37 @@ pub fn Estimate.new(min_limit: Int, max_limit: Int, limit: Int) -> Estimate<Kind
   Estimate { min_limit, max_limit, limit }
 }
 
-// Learns from a request that succeeded. `in_flight` includes that request, and `peers` is the most
-// others of its kind that may be among them. This returns whether latency cut the limit, which a
-// probe doesn't count as.
+// Learns from a request that succeeded. This returns whether latency cut the limit, which a probe
+// doesn't count as.
 pub fn Estimate.note_success(
   edit self,
   kind: Kind,
   latency: Duration,
   now: MonotonicTime,
-  in_flight: Size,
-  peers: Size,
+  load: Load,
 ) -> ignorable Bool {
-  claim if @limit > old @limit { 2 * in_flight >= old @limit }
+  claim if @limit > old @limit { 2 * load.in_flight >= old @limit }
   claim if result { @limit < old @limit }
   claim @min_limit == old @min_limit and @max_limit == old @max_limit
 
   // The first requests to finish are the quickest, and would make the baseline too low. Those that
   // were running at a cut show the load from before it, but they may have failed since.
-  to_skip = min(@to_skip else in_flight, in_flight)
+  to_skip = min(@to_skip else load.in_flight, load.in_flight)
   @to_skip = max(to_skip - 1, 0)
   var is_cut = false
   if to_skip == 0 {
     limit = @limit
-    if @measure(kind, latency, now, in_flight, peers) is some(reading) { @judge(reading, now) }
+    if @measure(kind, latency, now, load) is some(reading) { @judge(reading, now) }
     is_cut = @limit < limit
-    @advance_probe(kind, latency, in_flight)
+    @advance_probe(kind, latency, load)
   }
 
   // The rise waits for a busy moment, since a round may well end at the quiet end of a batch.
-  if @may_grow and in_flight >= @limit - in_flight { @grow() }
+  if @may_grow and @is_busy(load) { @grow() }
   is_cut
 }
+
+fn Estimate.is_busy(self, load: Load) -> Bool { load.in_flight >= @limit - load.in_flight }
 
 // Forgets the successes that were leading up to a rise. The next round is brief, since a long one
 // might never fit between failures, and the limit could then only fall.
@@ -102,13 +109,12 @@ fn Estimate.measure(
   kind: Kind,
   latency: Duration,
   now: MonotonicTime,
-  in_flight: Size,
-  peers: Size,
+  load: Load,
 ) -> Reading? {
   edit baseline = @baselines.get_or_insert(kind, Baseline.new())
-  slowdown = try baseline.observe(latency, now, @unevenness, load: peers)
+  slowdown = try baseline.observe(latency, now, @unevenness, load: load.peers)
   if @probe is some(probe) { @round.allow_for_fall_from(probe.old_load) }
-  @round.add(slowdown, in_flight, @suspected_unevenness())
+  @round.add(slowdown, load.in_flight, @suspected_unevenness())
 }
 
 // A cut may have been for slow requests that are normal, but too rare to have been seen before.
@@ -186,13 +192,14 @@ fn Estimate.cut(edit self, reading: Reading) {
 }
 
 // Starts a probe if one is due, or goes on with the one that's running.
-fn Estimate.advance_probe(edit self, kind: Kind, latency: Duration, in_flight: Size) {
+fn Estimate.advance_probe(edit self, kind: Kind, latency: Duration, load: Load) {
   if edit @probe is some(probe) {
-    if probe.add(kind, latency, in_flight) { @conclude_probe(in_flight) }
+    if probe.add(kind, latency, load.in_flight) { @conclude_probe(load.in_flight) }
   } else if @limit > @min_limit {
-    is_full = @limit == @max_limit and in_flight >= @limit
+    // If no success were busy, the limit could never come back from a probe.
+    is_full = @limit == @max_limit and load.was_full and @is_busy(load)
     if @watch.observe(kind, latency, is_full, @max_limit) is some(before) {
-      @start_probe(before, in_flight)
+      @start_probe(before, load.in_flight)
     }
   }
 }

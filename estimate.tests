@@ -37,7 +37,7 @@ test "a rise that's waiting for a busy moment is lost to a failure or a climb" {
     :climb => estimate.judge(reading(4.0), start)
   }
 
-  estimate.note_success(0, 10ms, start, in_flight: 100, peers: 99)
+  estimate.note_success(0, 10ms, start, Load { in_flight: 100, peers: 99 })
   expect estimate.limit == limit
 }
 
@@ -51,20 +51,23 @@ test "unevenness outlasts a few even rounds, and is forgotten after many" {
 }
 
 type Unevenness = Int where 0 <= it <= 1000
-type Load = Int where 1 <= it <= 100
+type InFlight = Int where 1 <= it <= 100
 
 test "once latency has been even for a while, a climb is cut at once, however uneven it was" (
   unevenness: Unevenness,
-  load: Load,
+  load: InFlight,
 ) {
   var estimate = starting_at(1000)
   estimate.judge(reading(1.0, unevenness: F64(unevenness)), start)
 
   // This allows for a baseline and a few rounds of the old length.
   for _ in 0..50_000 + 500 * unevenness {
-    estimate.note_success(0, 10ms, start, load, peers: load - 1)
+    estimate.note_success(0, 10ms, start, Load { in_flight: load, peers: load - 1 })
   }
 
-  for _ in 0..200 { estimate.note_success(0, 20ms, start, load, peers: load - 1) }
+  for _ in 0..200 {
+    estimate.note_success(0, 20ms, start, Load { in_flight: load, peers: load - 1 })
+  }
+
   expect estimate.limit < 1000
 }
