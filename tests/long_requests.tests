@@ -1,0 +1,145 @@
+// Tries probes on simulated services where long requests hold many of the permits, so that only
+// the rest come back while a probe lasts.
+
+import adaptive { Bounds, Limiter, Outcome, Permit, Share }
+import random
+
+type Traffic = checkout | export
+
+// After each release, exports are topped up, and then checkouts take every permit that they can.
+// One checkout in `misses_one_in` takes as long as an export, and is released as ignored. Neither
+// needs a worker. Work varies by up to 20% either way.
+data Service {
+  quick: Duration,
+  long: Duration,
+  exports: Int = 0,
+  misses_one_in: Int? = none,
+  workers: Int = 1_000_000,
+}
+
+data Job { permit: Permit, granted: MonotonicTime, class: Traffic, is_miss: Bool = false }
+data Running { job: Job, ends: MonotonicTime }
+
+// What happened to the checkouts in a run. A stop is a time in which none was admitted.
+type Report {
+  lowest_limit: Int,
+  served: Int = 0,
+  total_latency: Duration = 0s,
+  longest_stop: Duration = 0s,
+}
+
+fn Report.mean_latency(self) -> Duration { @total_latency / @served }
+
+type World {
+  limiter: Limiter<Traffic>,
+  service: Service,
+  rng: random.Rng,
+  now: MonotonicTime = MonotonicTime.distant_past(),
+  last_admission: MonotonicTime = MonotonicTime.distant_past(),
+  queue: Deque<Job> = Deque(),
+  running: Heap<Running> = Heap(),
+  working: Int = 0,
+  exports: Int = 0,
+}
+
+fn World.new(
+  service: Service,
+  shares: [Share<Traffic>],
+  seed: Int,
+  min_limit: Int = 10,
+  max_limit: Int = 100,
+) -> World {
+  bounds = Bounds { min: min_limit, max: max_limit, initial: max_limit }
+  World { limiter: Limiter.new(bounds, shares), service, rng: random.new(seed) }
+}
+
+fn shares(checkouts: Int, is_paced: Bool = false) -> List<Share<Traffic>> {
+  [Share { class: :checkout, percent: checkouts }, Share { class: :export, percent: 0, is_paced }]
+}
+
+fn ends_first(a: Running, b: Running) -> Bool { a.ends < b.ends }
+
+fn World.start(edit self, job: Job, mean: Duration) {
+  ends = @now + mean * @rng.between(8000, 12_000) / 10_000
+  @running.push(Running { job, ends }, ends_first)
+}
+
+fn World.send(edit self) {
+  while @exports < @service.exports {
+    permit = @limiter.acquire(:export, @now) catch _ { break }
+    @start(Job { permit, granted: @now, class: :export }, @service.long)
+    @exports += 1
+  }
+
+  loop {
+    permit = @limiter.acquire(:checkout, @now) catch _ { break }
+    is_miss = @service.misses_one_in is some(one_in) and @rng.below(one_in) == 0
+    job = Job { permit, granted: @now, class: :checkout, is_miss }
+    if is_miss { @start(job, @service.long) } else { @queue.push_back(job) }
+    @last_admission = @now
+  }
+
+  while @working < @service.workers and @queue.pop_front() is some(job) {
+    @start(job, @service.quick)
+    @working += 1
+  }
+}
+
+// Goes on to the next release.
+fn World.step(edit self, edit report: Report) {
+  @send()
+  Running { job, ends } = @running.pop(ends_first) else panic("an idle limiter admits something")
+  @now = ends
+  outcome: Outcome = if job.is_miss { :ignored } else { :succeeded }
+  @limiter.release(job.permit, @now, outcome)
+  report.lowest_limit = min(report.lowest_limit, @limiter.limit())
+  report.longest_stop = max(report.longest_stop, @now - @last_admission)
+  if job.class is :export {
+    @exports -= 1
+  } else if not job.is_miss {
+    @working -= 1
+    report.served += 1
+    report.total_latency += @now - job.granted
+  }
+}
+
+fn World.run(edit self, span: Duration) -> ignorable Report {
+  var report = Report { lowest_limit: @limiter.limit() }
+  deadline = @now + span
+  while @now < deadline { @step(edit report) }
+  report
+}
+
+test "checkouts go on being served beside paced exports of two minutes" {
+  set_time_limit(600s)
+  service = Service { quick: 20ms, long: 120s, exports: 70 }
+  var world = World.new(service, shares(30, is_paced: true), each(1, 2, 3))
+  world.run(1h)
+  report = world.run(1h)
+  expect report.served > 5_400_000 * 97 / 100 and report.longest_stop < 1s
+}
+
+test "checkouts go on being served beside exports that aren't paced" {
+  set_time_limit(120s)
+  service = Service { quick: 20ms, long: 120s, exports: 60 }
+  var world = World.new(service, shares(30), each(1, 2, 3))
+  report = world.run(15m)
+  expect report.served > 1_800_000 * 97 / 100 and report.longest_stop < 1s
+}
+
+test "slow misses that are released as ignored don't make probes costly" {
+  set_time_limit(120s)
+  (service, seed) = (Service { quick: 5ms, long: 10s, misses_one_in: 1000 }, each(1, 2, 3))
+  var world = World.new(service, [], seed), unprobed = World.new(service, [], seed, min_limit: 100)
+  report = world.run(300s)
+  expect report.served > unprobed.run(300s).served * 97 / 100 and report.longest_stop < 2s
+}
+
+test "an overload is relieved while slow misses hold permits" {
+  set_time_limit(120s)
+  service = Service { quick: 10ms, long: 10s, misses_one_in: 1000, workers: 10 }
+  var world =
+    World.new(service, [Share { class: :checkout, percent: 30 }], each(1, 2, 3), max_limit: 200)
+  world.run(5m)
+  expect world.run(5m).mean_latency() < 30ms
+}
