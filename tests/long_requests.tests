@@ -23,12 +23,15 @@ data Running { job: Job, ends: MonotonicTime }
 // What happened to the checkouts in a run. A stop is a time in which none was admitted.
 type Report {
   lowest_limit: Int,
+  span: Duration = 0s,
   served: Int = 0,
   total_latency: Duration = 0s,
   longest_stop: Duration = 0s,
 }
 
 fn Report.mean_latency(self) -> Duration { @total_latency / @served }
+
+fn Report.rate(self) -> F64 { F64(@served) / @span.float_seconds() }
 
 type World {
   limiter: Limiter<Traffic>,
@@ -89,6 +92,7 @@ fn World.send(edit self) {
 fn World.step(edit self, edit report: Report) {
   @send()
   Running { job, ends } = @running.pop(ends_first) else panic("an idle limiter admits something")
+  report.span += ends - @now
   @now = ends
   outcome: Outcome = if job.is_miss { :ignored } else { :succeeded }
   @limiter.release(job.permit, @now, outcome)
@@ -107,6 +111,12 @@ fn World.run(edit self, span: Duration) -> ignorable Report {
   var report = Report { lowest_limit: @limiter.limit() }
   deadline = @now + span
   while @now < deadline { @step(edit report) }
+  report
+}
+
+fn World.serve(edit self, checkouts: Int) -> ignorable Report {
+  var report = Report { lowest_limit: @limiter.limit() }
+  while report.served < checkouts { @step(edit report) }
   report
 }
 
@@ -142,4 +152,31 @@ test "an overload is relieved while slow misses hold permits" {
     World.new(service, [Share { class: :checkout, percent: 30 }], each(1, 2, 3), max_limit: 200)
   world.run(5m)
   expect world.run(5m).mean_latency() < 30ms
+}
+
+type MaxLimit = Int where 40 <= it <= 1000
+type LongPercent = Int where 10 <= it <= 95
+type Times = Int where 2 <= it <= 50_000
+
+test "probes cost a healthy service less than 3%, whatever part its long requests hold" (
+  max_limit: MaxLimit,
+  long_percent: LongPercent,
+  times: Times,
+  is_ignored: Bool,
+  seed: u32,
+) {
+  set_time_limit(120s)
+  var service = Service { quick: 10ms, long: 10ms * times }
+  if is_ignored {
+    service.misses_one_in = max(times * (100 - long_percent) / long_percent, 2)
+  } else {
+    service.exports = max_limit * long_percent / 100
+  }
+
+  checkouts = shares(100 - long_percent)
+  var world = World.new(service, checkouts, seed, min_limit: 1, max_limit: max_limit)
+  var unprobed = World.new(service, checkouts, seed, min_limit: max_limit, max_limit: max_limit)
+  (report, best) = (world.serve(100_000), unprobed.serve(100_000))
+  expect report.rate() > 0.97 * best.rate()
+  expect report.longest_stop < best.longest_stop + 100ms
 }
