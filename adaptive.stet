@@ -13,6 +13,8 @@ part allowances
 import ./cohort { Cohort }
 import ./estimate { Estimate, Load }
 import ./pace { Pace }
+import ./probe { LongRequests }
+import ./sample { Sample }
 
 // The right to run one request. It can be copied, since only its first release counts.
 //
@@ -461,7 +463,13 @@ fn Limiter.learn_from_success(
     was_full: replace(edit @was_full, false),
   }
 
-  is_cut = @estimate.note_success(kind, latency, now, load)
+  is_cut = @estimate.note_success(
+    kind,
+    latency,
+    now,
+    load,
+    recent => find_long(@holders, @lanes, @next_number, recent, now),
+  )
   if @paced_count == 0 { return }
 
   if @estimate.limit != limit {
@@ -481,6 +489,26 @@ fn Limiter.learn_from_success(
   }
 
   @count_success(class)
+}
+
+// This takes a step for each permit in flight, which the many successes before a probe pay for.
+fn find_long<Class: Key + Copy + Owned>(
+  holders: Map<Permit, Class>,
+  lanes: Map<Class, Lane>,
+  next_number: Int,
+  recent: Sample<Class?>,
+  now: MonotonicTime,
+) -> LongRequests {
+  var count: Size = 0, total_age = 0.0
+  for permit, class in holders {
+    kind: Class? = if lanes.has(class) { class } else { none }
+    if recent.is_long(kind, now - permit.granted_at) {
+      count += 1
+      total_age += F64(next_number) - F64(permit.number)
+    }
+  }
+
+  LongRequests { count, total_age }
 }
 
 // How many of the class's requests run together, counting those that are moved to it late.

@@ -4,7 +4,7 @@
 must only panic explicitly
 
 import ./latency { Baseline, Reading, Round, unless_slight }
-import ./probe { Probe, Watch, halved }
+import ./probe { LongRequests, Probe, Watch }
 import ./sample { Sample }
 
 // A failure takes off one part in this many of the limit.
@@ -60,28 +60,31 @@ pub fn Estimate.new(min_limit: Int, max_limit: Int, limit: Int) -> Estimate<Kind
 }
 
 // Learns from a request that succeeded. This returns whether latency cut the limit, which a probe
-// doesn't count as.
+// doesn't count as. `find_long` is only called when a probe lowers the limit.
 pub fn Estimate.note_success(
   edit self,
   kind: Kind,
   latency: Duration,
   now: MonotonicTime,
   load: Load,
+  find_long: fn(Sample<Kind>) -> LongRequests,
 ) -> ignorable Bool {
   claim if @limit > old @limit { 2 * load.in_flight >= old @limit }
   claim if result { @limit < old @limit }
   claim @min_limit == old @min_limit and @max_limit == old @max_limit
 
   // The first requests to finish are the quickest, and would make the baseline too low. Those that
-  // were running at a cut show the load from before it, but they may have failed since.
-  to_skip = min(@to_skip else load.in_flight, load.in_flight)
+  // were running at a cut show the load from before it, but they may have failed since, and a probe
+  // doesn't wait for the long ones.
+  running = max(load.in_flight - (@probe?.long.count else 0), 0)
+  to_skip = min(@to_skip else running, running)
   @to_skip = max(to_skip - 1, 0)
   var is_cut = false
   if to_skip == 0 {
     limit = @limit
     if @measure(kind, latency, now, load) is some(reading) { @judge(reading, now) }
     is_cut = @limit < limit
-    @advance_probe(kind, latency, load)
+    @advance_probe(kind, latency, load, find_long)
   }
 
   // The rise waits for a busy moment, since a round may well end at the quiet end of a batch.
@@ -192,25 +195,33 @@ fn Estimate.cut(edit self, reading: Reading) {
 }
 
 // Starts a probe if one is due, or goes on with the one that's running.
-fn Estimate.advance_probe(edit self, kind: Kind, latency: Duration, load: Load) {
+fn Estimate.advance_probe(
+  edit self,
+  kind: Kind,
+  latency: Duration,
+  load: Load,
+  find_long: fn(Sample<Kind>) -> LongRequests,
+) {
   if edit @probe is some(probe) {
-    if probe.add(kind, latency, load.in_flight) { @conclude_probe(load.in_flight) }
+    if probe.add(kind, latency, load.in_flight) { @conclude_probe(load.in_flight, find_long) }
   } else if @limit > @min_limit {
     // If no success were busy, the limit could never come back from a probe.
     is_full = @limit == @max_limit and load.was_full and @is_busy(load)
     if @watch.observe(kind, latency, is_full, @max_limit) is some(before) {
-      @start_probe(before, load.in_flight)
+      @start_probe(before, load.in_flight, find_long(before))
     }
   }
 }
 
-fn Estimate.start_probe(edit self, take before: Sample<Kind>, in_flight: Size) {
+fn Estimate.start_probe(edit self, take before: Sample<Kind>, in_flight: Size, long: LongRequests) {
+  lowered = max(long.lower(@limit), @min_limit)
+  if lowered == @limit { return }
+
   // With uneven latency the limit has to grow back. Permits that all came back at once would send a
   // wave of quick requests and then one of slow ones, which would pass for a climb.
   @return_to = if before.unevenness() == 0.0 { @limit } else { 0 }
 
-  lowered = max(halved(@limit), @min_limit)
-  @probe = Probe.new(before, in_flight, old_limit: @limit, new_limit: lowered)
+  @probe = Probe.new(before, in_flight, old_limit: @limit, new_limit: lowered, long: long)
   @limit = lowered
   @round = Round.new()
   @to_skip = none
@@ -218,15 +229,20 @@ fn Estimate.start_probe(edit self, take before: Sample<Kind>, in_flight: Size) {
 }
 
 // The limit is halved for as long as that helps, and the halving that doesn't is undone.
-fn Estimate.conclude_probe(edit self, in_flight: Size) {
+fn Estimate.conclude_probe(
+  edit self,
+  in_flight: Size,
+  find_long: fn(Sample<Kind>) -> LongRequests,
+) {
   probe = @probe.take() else return
+  @watch.charge(probe.extra_size)
   if probe.has_helped() {
     // The baselines were measured with a queue in them, which also evened latency out.
     @baselines.clear()
     @unevenness = unless_slight(probe.after.unevenness_within_kinds())
     @round = Round.new()
     @return_to = 0
-    if @limit > @min_limit { @start_probe(probe.after, in_flight) }
+    @start_probe(probe.after, in_flight, find_long(probe.after))
   } else {
     // Any other rise waits for a round, so that new baselines are measured with no queue in them.
     @may_grow = @return_to == @max_limit

@@ -4,6 +4,8 @@ fn reading(slowdown: F64, load: F64 = 10.0, unevenness: F64 = 0.0) -> Reading {
   Reading { slowdown, error: 0.0, load, unevenness }
 }
 
+fn none_long(_recent: Sample<Int>) -> LongRequests { LongRequests {} }
+
 fn starting_at(limit: Int) -> Estimate<Int> { Estimate.new(1, 1000, limit) }
 
 test "a cut is futile only if the load fell, and latency neither followed it nor climbed" {
@@ -37,7 +39,7 @@ test "a rise that's waiting for a busy moment is lost to a failure or a climb" {
     :climb => estimate.judge(reading(4.0), start)
   }
 
-  estimate.note_success(0, 10ms, start, Load { in_flight: 100, peers: 99 })
+  estimate.note_success(0, 10ms, start, Load { in_flight: 100, peers: 99 }, none_long)
   expect estimate.limit == limit
 }
 
@@ -62,11 +64,11 @@ test "once latency has been even for a while, a climb is cut at once, however un
 
   // This allows for a baseline and a few rounds of the old length.
   for _ in 0..50_000 + 500 * unevenness {
-    estimate.note_success(0, 10ms, start, Load { in_flight: load, peers: load - 1 })
+    estimate.note_success(0, 10ms, start, Load { in_flight: load, peers: load - 1 }, none_long)
   }
 
   for _ in 0..200 {
-    estimate.note_success(0, 20ms, start, Load { in_flight: load, peers: load - 1 })
+    estimate.note_success(0, 20ms, start, Load { in_flight: load, peers: load - 1 }, none_long)
   }
 
   expect estimate.limit < 1000

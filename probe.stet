@@ -24,8 +24,22 @@ const min_window_size = 10_000.0
 // probe doesn't wait if latency is even, and the second makes up for that.
 const largest_patient_limit = 1000
 
-// The limit that a probe tries next.
-pub fn halved(limit: Int) -> Int {
+// The requests in flight that can't be expected to end as soon as the rest. Halving the whole limit
+// could leave it below what they hold, and nothing would be admitted until they ended.
+pub data LongRequests {
+  count: Size = 0,
+  total_age: F64 = 0.0,  // An age is how many permits have been granted since.
+}
+
+// The limit that a probe tries next. It withholds half of the permits that aren't held for long.
+pub fn LongRequests.lower(self, limit: Int) -> Int {
+  require limit >= 1
+  claim 1 <= result <= limit
+
+  if @count < limit { @count + halved(limit - @count) } else { limit }
+}
+
+fn halved(limit: Int) -> Int {
   require limit >= 1
   claim 1 <= result <= limit
 
@@ -96,6 +110,9 @@ pub fn Watch.observe(
   window
 }
 
+// Puts off the next probe, to pay for one that went on for longer than usual.
+pub fn Watch.charge(edit self, successes: F64) { @waited -= wait_factor * successes }
+
 // How many successes pay for one probe.
 fn Watch.wait(self, max_limit: Int) -> F64 {
   require max_limit >= 1
@@ -108,6 +125,8 @@ pub type Probe<Kind: Key + Copy + Owned> {
   pub readonly before: Sample<Kind>,
   pub readonly after: Sample<Kind> = Sample.new(),
   pub readonly old_load: Size,
+  pub readonly long: LongRequests,
+  pub readonly extra_size: F64 = 0.0,
   limit_ratio: F64,
   size: F64,  // This is fixed at the start, so that a straggler can't prolong the probe.
   last_load: Size = 0,
@@ -118,9 +137,10 @@ pub fn Probe.new(
   old_load: Size,
   old_limit: Int,
   new_limit: Int,
+  long: LongRequests = LongRequests {},
 ) -> Probe<Kind> {
   size = probe_size(new_limit, before.unevenness())
-  Probe { before, old_load, limit_ratio: F64(new_limit) / F64(old_limit), size }
+  Probe { before, old_load, long, limit_ratio: F64(new_limit) / F64(old_limit), size }
 }
 
 // Adds a success, and returns whether that's enough. It never is while the load is falling, since
@@ -129,9 +149,22 @@ pub fn Probe.add(edit self, kind: Kind, latency: Duration, in_flight: Size) -> B
   is_falling = in_flight < @last_load
   @last_load = in_flight
   @after.add(kind, latency)
-  @after.size() >= @size and not is_falling
+  if @after.size() < @size + @extra_size or is_falling { return false }
+  if not @is_waiting_for_long() { return true }
+  @extra_size += @after.size()
+  false
+}
+
+// If latency has fallen only a little, the long requests may be what overloads the service. Another
+// halving would then just starve the rest, until some of the long ones have ended.
+fn Probe.is_waiting_for_long(self) -> Bool {
+  @after.size() * F64(@long.count) < @long.total_age and @has_helped() and not @has_fallen_by(0.5)
 }
 
 // Whether latency fell with the limit. Halving the limit has to take off about a fifth, since it
 // takes off a quarter if only half of the latency depends on the load.
-pub fn Probe.has_helped(self) -> Bool { @after.is_below(@before, @limit_ratio.cbrt()) }
+pub fn Probe.has_helped(self) -> Bool { @has_fallen_by(@limit_ratio) }
+
+fn Probe.has_fallen_by(self, load_ratio: F64) -> Bool {
+  @after.is_below(@before, load_ratio.cbrt())
+}

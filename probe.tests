@@ -20,3 +20,18 @@ test "the quick start of a batch doesn't pass for a fall" {
   expect probe.add(0, 7ms, in_flight: 500)
   expect not probe.has_helped()
 }
+
+test "a probe withholds half of the permits that aren't held for long" {
+  (count, limit) = each((0, 50), (70, 85), (98, 99), (99, 100), (150, 100))
+  expect LongRequests { count }.lower(100) == limit
+}
+
+test "a probe waits for the long requests only if latency has fallen a little" {
+  (latency, size) = each((60ms, 150.0), (51ms, 1200.0), (30ms, 150.0))
+  var before = Sample<Int>.new()
+  for _ in 0..1000 { before.add(0, 60ms) }
+  long = LongRequests { count: 70, total_age: 70.0 * 1000.0 }
+  var probe = Probe.new(before, old_load: 100, old_limit: 100, new_limit: 85, long: long)
+  while not probe.add(0, latency, in_flight: 85) {}
+  expect probe.after.size() == size
+}

@@ -11,6 +11,9 @@ const luck_allowance = 1.5
 // The unevenness of latency that's anywhere within about half of its mean.
 const jitter = 0.1
 
+// A request is long if it takes more than this many times the mean.
+const long_factor = 4.0
+
 // Latencies in microseconds.
 type Tally { count: F64 = 0.0, sum: F64 = 0.0, square_sum: F64 = 0.0 }
 
@@ -39,6 +42,13 @@ pub fn Sample.add(edit self, kind: Kind, latency: Duration) {
 }
 
 pub fn Sample.size(self) -> F64 { @whole.count }
+
+// Whether a request that's still running is long, by its own age or by what its kind takes. Of a
+// kind that hasn't been seen to end, it has to be assumed.
+pub fn Sample.is_long(self, kind: Kind, age: Duration) -> Bool {
+  tally = @kinds.get(kind) else return true
+  max(to_micros(age), tally.mean()) > long_factor * @whole.mean()
+}
 
 // How much requests differ from others of their own kind.
 pub fn Sample.unevenness_within_kinds(self) -> F64 {

@@ -41,3 +41,11 @@ test "unevenness between kinds counts, and a slow kind doesn't hide that of a qu
   expect between.unevenness_within_kinds() == 0.0 and 81.0 < between.unevenness() < 82.0
   expect 40.0 < sample_of([(0, 990, 2ms), (0, 10, 2s), (1, 1000, 1m)]).unevenness() < 41.0
 }
+
+test "a request is long if it or its kind takes over four times the mean, or its kind is unknown" {
+  var sample = Sample<Int>.new()
+  for _ in 0..99 { sample.add(0, 10ms) }
+  sample.add(1, 1010ms)
+  expect not sample.is_long(0, 80ms) and sample.is_long(0, 81ms)
+  expect sample.is_long(each(1, 2), 0s)
+}

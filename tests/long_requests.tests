@@ -15,6 +15,7 @@ data Service {
   exports: Int = 0,
   misses_one_in: Int? = none,
   workers: Int = 1_000_000,
+  cores: Int = 1_000_000,  // Checkouts slow down in proportion once more than this are in flight.
 }
 
 data Job { permit: Permit, granted: MonotonicTime, class: Traffic, is_miss: Bool = false }
@@ -83,7 +84,7 @@ fn World.send(edit self) {
   }
 
   while @working < @service.workers and @queue.pop_front() is some(job) {
-    @start(job, @service.quick)
+    @start(job, @service.quick * max(@limiter.in_flight(), @service.cores) / @service.cores)
     @working += 1
   }
 }
@@ -179,4 +180,22 @@ test "probes cost a healthy service less than 3%, whatever part its long request
   (report, best) = (world.serve(100_000), unprobed.serve(100_000))
   expect report.rate() > 0.97 * best.rate()
   expect report.longest_stop < best.longest_stop + 100ms
+}
+
+// Withholding checkouts alone hardly lowers the load, so the probe has to outlast some exports.
+test "an overload that the long requests cause is relieved" {
+  set_time_limit(120s)
+  exports = each(30, 70)
+  service = Service { quick: 20ms, long: 120s, exports, cores: 20 }
+  var world = World.new(service, shares(100 - exports), each(1, 2, 3))
+  world.run(40m)
+  expect world.run(5m).mean_latency() < 35ms
+}
+
+test "a probe that a short queue prolongs is paid for before the next" {
+  set_time_limit(120s)
+  service = Service { quick: 20ms, long: 120s, exports: 70, cores: 80 }
+  var world = World.new(service, shares(30), each(1, 2, 3))
+  expect world.run(10m).lowest_limit < 100
+  expect world.run(20m).lowest_limit == 100
 }
