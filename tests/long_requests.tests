@@ -199,3 +199,9 @@ test "a probe that a short queue prolongs is paid for before the next" {
   expect world.run(10m).lowest_limit < 100
   expect world.run(20m).lowest_limit == 100
 }
+
+test "exports that take hardly more than the mean don't stop checkouts either" {
+  service = Service { quick: 10ms, long: 170ms, exports: 37 }
+  var world = World.new(service, shares(7), 931, min_limit: 1, max_limit: 40)
+  expect world.serve(100_000).longest_stop < 30ms
+}
