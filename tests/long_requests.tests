@@ -205,3 +205,25 @@ test "exports that take hardly more than the mean don't stop checkouts either" {
   var world = World.new(service, shares(7), 931, min_limit: 1, max_limit: 40)
   expect world.serve(100_000).longest_stop < 30ms
 }
+
+type Lead = Int where 0 <= it <= 500
+type Reserved = Int where 5 <= it <= 45
+
+// The first probe comes after 20,100 successes. Exports that aren't listed look like any request
+// that has just begun.
+test "a class with a share is served through a probe, whenever a flood of long requests begins" (
+  lead: Lead,
+  reserved: Reserved,
+  is_listed: Bool,
+  seed: u32,
+) {
+  set_time_limit(120s)
+  var listed = shares(reserved)
+  if not is_listed { _ = listed.pop() }
+  var world = World.new(Service { quick: 20ms, long: 20ms, exports: 100 - reserved }, listed, seed)
+  var report = Report { lowest_limit: 100 }
+  for _ in 0..20_200 - lead { world.step(edit report) }
+  world.service.long = 120s
+  expect world.run(30s).longest_stop < 50ms
+  expect world.limiter.limit() == 100
+}
