@@ -461,6 +461,9 @@ fn Limiter.learn_from_success(
     in_flight,
     peers: peers else @in_flight(),
     was_full: replace(edit @was_full, false),
+    is_last_of_share: @lanes.get(class) is some(lane)
+      and lane.held == 0
+      and lane.reserved(limit) > 0,
   }
 
   is_cut = @estimate.note_success(

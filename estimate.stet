@@ -30,9 +30,10 @@ const telling_size = 2000.0
 
 // The permits in use when a request succeeded.
 pub data Load {
-  in_flight: Size,         // This includes that request.
-  peers: Size,             // The most others of its kind that may be among them.
-  was_full: Bool = false,  // Callers have had every permit since the success before.
+  in_flight: Size,                 // This includes that request.
+  peers: Size,                     // The most others of its kind that may be among them.
+  was_full: Bool = false,          // Callers have had every permit since the success before.
+  is_last_of_share: Bool = false,  // Its class has a reservation, and holds no other permit.
 }
 
 // Each Kind of request has its own baseline, so that a change in the mix doesn't look like
@@ -86,6 +87,8 @@ pub fn Estimate.note_success(
     is_cut = @limit < limit
     @advance_probe(kind, latency, load, find_long)
   }
+
+  if not is_cut { @keep_share_going(load) }
 
   // The rise waits for a busy moment, since a round may well end at the quiet end of a batch.
   if @may_grow and @is_busy(load) { @grow() }
@@ -217,15 +220,23 @@ fn Estimate.start_probe(edit self, take before: Sample<Kind>, in_flight: Size, l
   lowered = max(long.lower(@limit), @min_limit)
   if lowered == @limit { return }
 
-  // With uneven latency the limit has to grow back. Permits that all came back at once would send a
-  // wave of quick requests and then one of slow ones, which would pass for a climb.
-  @return_to = if before.unevenness() == 0.0 { @limit } else { 0 }
-
+  @return_to = @limit
   @probe = Probe.new(before, in_flight, old_limit: @limit, new_limit: lowered, long: long)
   @limit = lowered
   @round = Round.new()
   @to_skip = none
   @may_grow = false
+}
+
+// Requests that began just before a probe can turn out to be long. So that they can't shut a class
+// out of its share, it gets its last permit back, and the limit comes down again as others end.
+fn Estimate.keep_share_going(edit self, load: Load) {
+  lowered = @probe?.new_limit else return
+  if load.is_last_of_share {
+    @limit = max(@limit, min(load.in_flight, @return_to))
+  } else if @limit > max(lowered, @min_limit) {
+    @limit -= 1
+  }
 }
 
 // The limit is halved for as long as that helps, and the halving that doesn't is undone.
@@ -236,6 +247,10 @@ fn Estimate.conclude_probe(
 ) {
   probe = @probe.take() else return
   @watch.charge(probe.extra_size)
+
+  // With uneven latency the limit has to grow back. Permits that all came back at once would send a
+  // wave of quick requests and then one of slow ones, which would pass for a climb.
+  if probe.before.unevenness() > 0.0 { @return_to = 0 }
   if probe.has_helped() {
     // The baselines were measured with a queue in them, which also evened latency out.
     @baselines.clear()

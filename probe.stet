@@ -125,6 +125,7 @@ pub type Probe<Kind: Key + Copy + Owned> {
   pub readonly before: Sample<Kind>,
   pub readonly after: Sample<Kind> = Sample.new(),
   pub readonly old_load: Size,
+  pub readonly new_limit: Int,
   pub readonly long: LongRequests,
   pub readonly extra_size: F64 = 0.0,
   limit_ratio: F64,
@@ -140,7 +141,7 @@ pub fn Probe.new(
   long: LongRequests = LongRequests {},
 ) -> Probe<Kind> {
   size = probe_size(new_limit, before.unevenness())
-  Probe { before, old_load, long, limit_ratio: F64(new_limit) / F64(old_limit), size }
+  Probe { before, old_load, new_limit, long, limit_ratio: F64(new_limit) / F64(old_limit), size }
 }
 
 // Adds a success, and returns whether that's enough. It never is while the load is falling, since

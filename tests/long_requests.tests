@@ -225,5 +225,5 @@ test "a class with a share is served through a probe, whenever a flood of long r
   for _ in 0..20_200 - lead { world.step(edit report) }
   world.service.long = 120s
   expect world.run(30s).longest_stop < 50ms
-  expect world.limiter.limit() == 100
+  expect world.run(60s).rate() > 0.97 * F64(reserved * 50)
 }
