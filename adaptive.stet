@@ -416,7 +416,7 @@ pub fn Limiter.release(
 
   in_flight = @in_flight()
   class = @holders.swap_remove(permit) else return false
-  if in_flight >= @limit() { @was_full = true }
+  if in_flight >= @estimate.limit { @was_full = true }
   if edit @lanes.get(class) is some(lane) {
     lane.held -= 1
     lane.cohort.note_release(permit.number, @next_number, @holders.size, lane.held)

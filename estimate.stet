@@ -88,10 +88,9 @@ pub fn Estimate.note_success(
     @advance_probe(kind, latency, load, find_long)
   }
 
-  if not is_cut { @keep_share_going(load) }
-
   // The rise waits for a busy moment, since a round may well end at the quiet end of a batch.
   if @may_grow and @is_busy(load) { @grow() }
+  if not is_cut { @keep_share_going(load) }
   is_cut
 }
 
