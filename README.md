@@ -187,7 +187,8 @@ are rough ones from simulations.
 ### Learning
 While the limiter learns, the limit may fall to `min`, whatever `initial` is, and requests beyond it are
 refused. It has to see a few hundred slow requests through those few permits, so **give an uneven service
-a `min` of about 10 if it can bear that.** In multiples of a slow request's time, learning takes:
+a `min` of about 10 if it can bear that.** If requests arrive steadily, learning takes these multiples of a
+slow request's time:
 
 | `min` | Usually | One run in ten, up to | The worst of 2,000 runs |
 |-|-|-|-|
@@ -199,6 +200,21 @@ a `min` of about 10 if it can bear that.** In multiples of a slow request's time
 So with misses of 2 seconds, a `min` of 10 usually costs 40 seconds. A `min` of 1 can refuse nine requests
 in ten for ten minutes, and now and then for longer. A slower class that holds the permits meanwhile
 lengthens that, and accepting a service that's become slower for good can take as long again.
+
+**Batches take far longer.** Here a caller asks for a batch, waits for all that it was granted, and repeats. With
+bounds of 10 to 2,000, this many batches pass before they're admitted whole, and most of each may be refused until then:
+
+| Latency | Batch | Usually | One run in ten, over | The worst of 10,000 runs |
+|-|-|-|-|-|
+| Constant | 600 | 60 | 60 | 60 |
+| Exponential | 600 | 110 | 110 | 350 |
+| One request in ten takes 100 times as long | 100 | 180 | 480 | 1,700 |
+| The same | 600 | 450 | 750 | 2,800 |
+| One in ten takes 100 times as long, and both times are exponential | 100 | 320 | 770 | 3,000 |
+| The same | 600 | 820 | 1,350 | 4,600 |
+
+A batch lasts as long as its slowest request. So with misses that average 500 ms, the last row usually comes to
+21 minutes, and its worst to two and a half hours. If you know that a batch is safe, make `min` that large.
 
 ### Meeting an overload
 A failure cuts the limit at once, but a climb in latency has to be confirmed. With one miss in ten,
@@ -291,8 +307,8 @@ own release prove one again, put a claim on your function that calls the limiter
   change, or that's sent batches.
 - **Uneven latency:** it's hardly ever refused once it's been learned, with a `min` from 1 to 10 and with two
   classes that have shares. For one class whose requests arrive steadily, learning ends within
-  150 + 1,000 / `min` times a slow request. A climb is still cut, and a fall from 50 workers to 5 is met within
-  3 seconds.
+  150 + 1,000 / `min` times a slow request. For batches, it ends within the times in [their table](#learning), on
+  21 runs of each row. A climb is still cut, and a fall from 50 workers to 5 is met within 3 seconds.
 - **Probes:** when they come, and that they relieve an overload, within 50,000 successes if latency is even.
   They cost less than 3%, for even latency and ten uneven services.
 - **Pacing:** when and by how much an allowance grows. A cut for latency lowers it, and a probe doesn't. With

@@ -49,6 +49,54 @@ test "a healthy service admits whole batches of 1,000" {
   for _ in 0..200 { expect world.send(service, 1000) == 0 }
 }
 
+// The number of batches before 200 in a row are admitted whole.
+fn batches_to_learn(service: Service, size: Int, seed: Int, most: Int) -> Int {
+  var world = World.new(seed, min_limit: 10), sent = 0, learning = 0
+  while sent < learning + 200 {
+    sent += 1
+    if world.send(service, size) > 0 { learning = sent }
+    expect learning <= most
+  }
+
+  learning
+}
+
+const cached = Service { one_in: 10, miss: 500ms }
+const cached_and_spread = Service { ..cached, is_spread: true }
+
+// A row of the table in README.md, and the seed of its worst run.
+data Times { usual: Int, one_in_ten: Int, worst: Int, worst_seed: Int }
+
+test "batches are admitted whole within the times that README.md gives" {
+  set_time_limit(120s)
+  (service, size, times) = each(
+    (Service {}, 600, Times { usual: 60, one_in_ten: 60, worst: 60, worst_seed: 1 }),
+    (
+      Service { is_spread: true },
+      600,
+      Times { usual: 110, one_in_ten: 110, worst: 350, worst_seed: 1744 },
+    ),
+    (cached, 100, Times { usual: 180, one_in_ten: 480, worst: 1700, worst_seed: 6100 }),
+    (cached, 600, Times { usual: 450, one_in_ten: 750, worst: 2800, worst_seed: 2838 }),
+    (cached_and_spread, 100, Times { usual: 320, one_in_ten: 770, worst: 3000, worst_seed: 5698 }),
+    (cached_and_spread, 600, Times { usual: 820, one_in_ten: 1350, worst: 4600, worst_seed: 7206 }),
+  )
+
+  // These are only 20 of the 10,000 runs, so the counts allow for luck.
+  runs = List.filled_by(20, at => batches_to_learn(service, size, at + 1, times.worst))
+  expect runs.count(batches => batches <= times.usual) >= 6
+  expect runs.count(batches => batches <= times.one_in_ten) >= 15
+  _ = batches_to_learn(service, size, times.worst_seed, times.worst)
+}
+
+test "after the worst time that README.md gives, hardly any of an uneven batch is refused" {
+  set_time_limit(120s)
+  var world = World.new(each(1..=12), min_limit: 10), refused = 0
+  for _ in 0..4600 { _ = world.send(cached_and_spread, 600) }
+  for _ in 0..200 { refused += world.send(cached_and_spread, 600) }
+  expect refused < 200 * 600 / 100
+}
+
 type OneIn = Int where 1 <= it <= 10
 type MissMs = Int where 5 <= it <= 500
 type BatchSize = Int where 10 <= it <= 600
