@@ -73,3 +73,15 @@ test "once latency has been even for a while, a climb is cut at once, however un
 
   expect estimate.limit < 1000
 }
+
+test "a permit that a probe gives back is withheld again, and never undoes a failure's cut" {
+  (failures, raised, lowest) = each((0, 71, 50), (4, 64, 50))
+  var estimate = starting_at(100)
+  estimate.start_probe(Sample.new(), 100, LongRequests {})
+  for _ in 0..failures { estimate.back_off() }
+  estimate.keep_share_going(Load { in_flight: 71, peers: 0, is_last_of_share: true })
+  expect estimate.limit == raised
+
+  for _ in 0..100 { estimate.keep_share_going(Load { in_flight: 70, peers: 69 }) }
+  expect estimate.limit == lowest
+}
