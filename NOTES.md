@@ -1,13 +1,14 @@
 # Notes
 
 ## Open questions about the spec
-A move needs no free permit, but two kinds of move would break a rule below. Those rules win, so the
-answer is no, and the permit stays in flight in its old class.
-1. **Should a move take a paced class beyond its allowance?** I took it as a grant to that class, so
-   rule 12 forbids it. Otherwise a flood of exports that start as searches would get past pacing.
-2. **Should a move take a reserved permit from its class?** With 70 searches and 30 checkouts in flight
-   at a limit of 100, moving a checkout to searches would leave searches with one of the checkouts' 30.
-   Rule 4 and SPEC.md forbid that, so such a move needs a free permit that nobody has reserved.
+1. **Should an overload be relieved if well over half of each batch is ignored before any of it succeeds?** No
+   success then finds half of the permits in use, so by rule 2 a limit that a probe lowered could never rise
+   again, and a healthy service would lose half of it for good. Rules 2 and 10 win over rule 9, so there's no probe.
+2. **Should a probe be held if long requests have every permit but one?** It could only withhold a permit by
+   stopping the other requests. Rule 10 wins over rule 9, so that probe is left out.
+3. **Should several classes with shares take turns during a probe?** Beside long requests their reservations
+   don't all fit under the lowered limit, and rule 3 admits them first come, first served. So one that always asks
+   last can go without until the probe ends. I left that, since the rules for granting aren't to change.
 
 ## Rules that must always hold
 1. The limit stays within the bounds that I configured.
@@ -18,21 +19,25 @@ answer is no, and the permit stays in flight in its old class.
 3. A class within its reserved share is admitted whenever total capacity remains. Just after the limit
    changes, the reservations may not all fit. Classes within their share are then admitted first come,
    first served, and nobody is admitted beyond their share.
-4. No class takes a permit that's reserved for another, even by a move, and none is granted beyond the
-   limit.
+4. No class takes a permit that's reserved for another, and none is granted beyond the limit. A move
+   that would take a reserved permit from its class answers no.
 5. A permit is released at most once, and releasing it again changes nothing.
 6. Lowering the limit revokes no permit.
 7. The limit grows while latency agrees with the baseline, and is cut when latency climbs or
-   requests fail.
+   requests fail. Within a few of the old latencies after latency falls, the limit can grow again and
+   a new overload is cut, however the load has changed.
 8. Within the range that README.md gives, a healthy service whose latency is uneven but unchanging
    has hardly any requests refused, whether they come steadily or in batches.
 9. An overloaded service isn't left for good with the limit at its maximum and every permit in use,
-   where a lower limit within the bounds would more than halve its latency.
-10. A healthy service loses hardly anything to probes, and nothing if its callers never reach the limit.
+   where a lower limit within the bounds would more than halve its latency. That holds even if some
+   of its requests are ignored.
+10. A healthy service loses under 3% to probes, even when long requests hold most of its permits, and
+    nothing if its callers never reach the limit. A class with a share goes on being served through them.
 11. A probe keeps every other rule. It stays within the bounds, revokes no permit and respects the
     shares, and the limit doesn't come back up while most permits sit unused.
-12. A paced class is never granted a permit beyond its allowance, even by a move. That rises above both 1
-    and its reservation only when one of its own requests succeeds while it holds at least half of it.
+12. A paced class is never granted a permit beyond its allowance, and a move that would take it there
+    answers no. The allowance rises above both 1 and its reservation only when one of its own requests
+    succeeds while it holds at least half of it.
 13. Pacing never refuses a class that's within its share, or one that isn't paced.
 14. With exports paced, a flood of long ones gets few checkouts refused, and exports still use most of
     the service.
@@ -45,11 +50,16 @@ answer is no, and the permit stays in flight in its old class.
 - A success whose release is timed before its grant frees its permit, and teaches nothing. One that
   takes no time counts as a microsecond.
 - At the start, and after a probe or latency lowers the limit, as many successes as are in flight go
-  unmeasured. Nor does a request count toward a round while its baseline is being measured.
+  unmeasured, but never more than are still in flight, and a probe leaves the long ones out of that count.
+  Nor does a request count toward a round while its baseline is being measured.
+- Once a class's load has halved from over 60, a streak of its requests that are all under two thirds of its
+  baseline counts as a fall for that class. The streak is as long as three rounds at the lighter load.
 - A failure during a probe cuts both the limit and the one that it'll return to. A climb in latency ends
   the probe with a cut, and the limit then has to grow back.
 - A climb or a fall in latency starts the wait for a probe again, as for a first probe. A failure doesn't.
 - A probe goes on until it has seen enough successes, so one that meets a quiet spell lasts longer.
+- A permit that a probe gives back to a class with a share is withheld again, one at each success of another
+  class. Giving it back never takes the limit above the one that the probe would return to.
 - Latency neither cuts nor raises the limit while its baseline is being measured. If latency is uneven,
   that happens after each cut for latency. An overload just then ends the measurement early.
 - Unevenness is learned for the whole service and not for each class, so one uneven class lengthens

@@ -57,6 +57,7 @@ the permit of a request that fails or panics. Permits never expire, so one that'
 
 `release` takes constant time, and `acquire` and `move` at most one step for each listed class (all amortized).
 If any class is paced, a release that moves the limit or completes a count also takes a step for each listed class.
+The rare release that starts a [probe](#probes), or its next halving, looks once at each permit in flight.
 
 ## Moving a request
 If you learn a request's real class only after it has started, call `limiter.move(permit, :bulk_export)`. The
@@ -88,7 +89,7 @@ for latency that hardly varies, and they grow if it's [uneven](#uneven-latency).
 |-|-|
 | A round's latency is within 1.5 times the baseline, allowing for noise | Adds the limit's square root, at the next success with at least half of the permits in use |
 | It's higher | Cuts the limit in proportion, by up to 60% |
-| The baseline is over 1.5 times a round's latency | Holds the limit for about two of the old latencies, and measures the baselines again |
+| The baseline is over 1.5 times a round's latency | Holds the limit for about two of the old latencies, whatever the load is by then, and measures the baselines again |
 | A request fails | Cuts the limit by 10%, rounded up, and starts the round again. Requests that were running at that cut don't cut it again |
 | Latency stays high although a second cut in a row lowered the load, or the limit is at its minimum | Accepts the new latency, and measures the baselines again |
 | A cut brings latency below the baseline, or uneven latency back within 1.5 times it | Measures the baselines again |
@@ -97,6 +98,10 @@ for latency that hardly varies, and they grow if it's [uneven](#uneven-latency).
 A baseline is the mean of 50 requests, or of three times as many as are in flight if that's more, so
 that the quick start of a batch doesn't pass for normal. After that it follows a long-run average down,
 but never up.
+
+After a fall, the limit can move again once that wait, a new baseline and a round are over. An overload that begins
+sooner can be taken for normal. If 1 s requests fail until the limit is at `min`, and come back at 10 ms, it rises
+within 5 s and is back at 1,000 within 10 s.
 
 ## Pacing
 Quick requests raise the limit within seconds, and long ones take the new permits. After the next cut they can
@@ -139,10 +144,20 @@ limiter halves the limit briefly, though never below `min`, to see whether laten
 
 Here latency is even if it stays within about half of its mean, over all classes together.
 
-**When a probe comes.** The wait is counted in successes, from when callers take every permit at `max`. It
-starts again if they don't do so for a while, which for even latency is 3,000 successes, or ten times
-`max` if that's more. Callers who never take every permit meet no probe, and nor do those whose `min` is
-their `max`.
+**Long requests are left out of the halving,** since nothing could be admitted until they ended. A request is long
+if it has run for over four times the recent mean latency of successes, or if its class usually does, or has had
+no recent success. So with 70 exports running at a limit of 100, a probe goes down to 85.
+- **A class with a share goes on being served.** If a success leaves it with no permit and none is free, the
+  limit rises just enough to give it that one back. Other classes can still be stopped, if a flood of long
+  requests that look like quick ones began just before the probe. Several classes with shares are served first come,
+  first served, so one that always asks last can go without until the probe ends.
+- **If latency falls only a little,** the long requests may be the overload. The probe then lasts until some of
+  them have ended, and the next waits longer to pay for that. Relief can take twenty times as long as one of them.
+
+**When a probe comes.** The wait is counted in successes, from when callers take every permit at `max`, even if
+some of those requests are then `:ignored`. It starts again if they don't do so for a while, which for even latency
+is 3,000 successes, or ten times `max` if that's more. Callers who never take every permit meet no probe, and nor do
+those whose `min` is their `max`.
 
 | Latency | Successes between probes, with a `max` of 100 | With a `max` of 1,000 |
 |-|-|-|
@@ -157,6 +172,17 @@ A queue evens latency out, so an overloaded service waits less than a healthy on
 2%. That includes uneven latency within the range below. The loss comes all at once: with even latency,
 half of the permits are withheld for about 1.25 times `max` successes, or `max` + 150 if that's more.
 
+It's also under 3% while long requests hold most of the permits. With a `max` of 100, in the worst of 12 runs:
+
+| The service | Loses | The longest wait for an admission |
+|-|-|-|
+| Checkouts of 20 ms, beside 70 paced exports of 120 s | 0.05% | 15 ms |
+| The same, beside 60 that aren't paced | 0.3% | 17 ms |
+| Requests of 5 ms, of which one in 1,000 takes 10 s and is `:ignored` | 0.4% | 5 ms |
+
+A cut is another matter. If the service really is overloaded, long requests can hold more than the new limit, and
+nothing is admitted until enough of them end.
+
 **With a `max` over 1,000,** even latency is probed every 40 times `max` successes, which is too late for
 the 50,000. So the first probe, and the first after latency has climbed or fallen, waits for only 10,000,
 or twice `max` if that's more. That's in time for a `max` of up to about 5,000. The next waits longer to pay
@@ -168,6 +194,9 @@ These are never corrected once they're in the baseline:
 - **Callers never take every permit,** or only now and then. That includes a class that never fills its
   reservation, even while the others are refused, a paced class that's refused for its allowance while permits
   are free, and failures that keep the limit from reaching `max`.
+- **Well over half of each batch is `:ignored`** before any of it succeeds. The limit could never rise again after
+  a probe, so there's none.
+- **Long requests hold every permit but one,** so a probe has none to withhold.
 - **The queue is there at `min` too,** or `min` is over about two thirds of `max`, so that the latency at
   `max` is still within 1.5 times the best.
 - **The queue is short,** so that halving the limit takes less than about a quarter off latency.
@@ -304,13 +333,16 @@ own release prove one again, put a claim on your function that calls the limiter
 
 **Only tested:**
 - **The limit:** how it moves within those rules, including on a simulated service whose capacity and speed
-  change, or that's sent batches.
+  change, or that's sent batches. After a fall in latency it can move again within five of the old latencies and the
+  requests that learning takes, with any load from 1 to 1,000 before and after.
 - **Uneven latency:** it's hardly ever refused once it's been learned, with a `min` from 1 to 10 and with two
   classes that have shares. For one class whose requests arrive steadily, learning ends within
   150 + 1,000 / `min` times a slow request. For batches, it ends within the times in [their table](#learning), on
   21 runs of each row. A climb is still cut, and a fall from 50 workers to 5 is met within 3 seconds.
 - **Probes:** when they come, and that they relieve an overload, within 50,000 successes if latency is even.
-  They cost less than 3%, for even latency and ten uneven services.
+  They relieve one with up to half of the requests invalid, or with long requests running. They cost less than 3%,
+  for even latency, for ten uneven services, and with long requests holding up to 95% of the permits. A class with
+  a share is served through them, whenever a flood of long requests begins.
 - **Pacing:** when and by how much an allowance grows. A cut for latency lowers it, and a probe doesn't. With
   paced exports of 1 or 30 seconds, under 6% or 10% of checkouts are refused, and exports still use most of the
   service.
@@ -319,4 +351,5 @@ own release prove one again, put a claim on your function that calls the limiter
 - **Use from several tasks and cores.**
 
 The other times and rates above were measured or worked out once, and no test holds them.
-[REVIEWS.md](REVIEWS.md) has cases in which the limit moves far later than this page says, or not at all.
+[REVIEWS.md](REVIEWS.md) has other cases in which the limiter does worse than this page suggests. Of its numbered
+bugs, only 5 is still open: if slow requests come in runs, a healthy service can have 20 to 40% refused.

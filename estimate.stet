@@ -51,7 +51,7 @@ pub type Estimate<Kind: Key + Copy + Owned> {
   unevenness: F64 = 0.0,  // Of normal latency, so a climb or a fall doesn't add to it.
   watch: Watch<Kind> = Watch.new(),
   probe: Probe<Kind>? = none,
-  return_to: Int = 0,  // The limit that the next rise restores after a probe, or else 0.
+  return_to: Int = 0,  // The limit from before a probe, while a rise may restore it, or else 0.
 } where 1 <= min_limit <= limit <= max_limit and 0 <= return_to <= max_limit
 
 pub fn Estimate.new(min_limit: Int, max_limit: Int, limit: Int) -> Estimate<Kind> {
@@ -61,7 +61,7 @@ pub fn Estimate.new(min_limit: Int, max_limit: Int, limit: Int) -> Estimate<Kind
 }
 
 // Learns from a request that succeeded. This returns whether latency cut the limit, which a probe
-// doesn't count as. `find_long` is only called when a probe lowers the limit.
+// doesn't count as. `find_long` is only called when a probe is due to lower the limit.
 pub fn Estimate.note_success(
   edit self,
   kind: Kind,
@@ -75,7 +75,7 @@ pub fn Estimate.note_success(
   claim @min_limit == old @min_limit and @max_limit == old @max_limit
 
   // The first requests to finish are the quickest, and would make the baseline too low. Those that
-  // were running at a cut show the load from before it, but they may have failed since, and a probe
+  // were running at a cut show the load from before it. Some may have failed since, and a probe
   // doesn't wait for the long ones.
   running = max(load.in_flight - (@probe?.long.count else 0), 0)
   to_skip = min(@to_skip else running, running)
