@@ -1,6 +1,6 @@
-type Traffic = checkout | browse | bulk
+import ./tests/calls { start, take_all }
 
-const start = MonotonicTime.distant_past()
+type Traffic = checkout | browse | bulk
 
 fn fixed(limit: Int) -> Bounds { Bounds { min: limit, max: limit } }
 
@@ -31,14 +31,6 @@ test "a permit that another limiter granted at another time is ignored" {
 }
 
 fn share(class: Traffic, percent: Int) -> Share<Traffic> { Share { class, percent } }
-
-// Takes permits until the class is refused.
-fn take_all(edit limiter: Limiter<Traffic>, class: Traffic) -> List<Permit> {
-  var permits = List<Permit>()
-  loop {
-    permits.push(limiter.acquire(class, start) catch _ { return permits })
-  }
-}
 
 test "a flood of one class leaves the others their reservations" {
   var limiter = Limiter<Traffic>.new(fixed(10), [share(:checkout, 30), share(:browse, 20)])

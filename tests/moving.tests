@@ -1,10 +1,7 @@
 // Moves permits between classes, one call at a time.
 
 import adaptive { Bounds, Limiter, Outcome, Permit, Share }
-
-type Traffic = checkout | export | report | search | unlisted
-
-const start = MonotonicTime.distant_past()
+import ./calls { Traffic, start, take_all }
 
 // Exports are paced, and searches aren't listed.
 fn gateway(reports: Int = 0) -> Limiter<Traffic> {
@@ -15,14 +12,6 @@ fn gateway(reports: Int = 0) -> Limiter<Traffic> {
   ]
 
   Limiter.new(Bounds { min: 10, max: 100, initial: 100 }, shares)
-}
-
-// Takes permits until the class is refused.
-fn take_all(edit limiter: Limiter<Traffic>, class: Traffic) -> List<Permit> {
-  var permits = List<Permit>()
-  loop {
-    permits.push(limiter.acquire(class, start) catch _ { return permits })
-  }
 }
 
 fn finish(edit limiter: Limiter<Traffic>, permit: Permit, outcome: Outcome = :succeeded) {

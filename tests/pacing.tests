@@ -1,14 +1,9 @@
 // Follows the allowances of paced classes, one call at a time.
 
-import adaptive { Bounds, Limiter, Outcome, Permit, Share }
+import adaptive { Bounds, Limiter, Outcome, Share }
+import ./calls { Gateway, Traffic, start }
 
-type Traffic = checkout | export | report | unlisted
-
-const start = MonotonicTime.distant_past() + 1h
 const usual_bounds = Bounds { min: 10, max: 100, initial: 100 }
-
-// Every request is granted at the start, and each class's permits are kept oldest first.
-type Gateway { limiter: Limiter<Traffic>, held: Map<Traffic, Deque<Permit>> = Map() }
 
 // Exports are paced, and checkouts aren't.
 fn Gateway.new(bounds: Bounds = usual_bounds, checkouts: Int = 30, exports: Int = 0) -> Gateway {
@@ -22,35 +17,6 @@ fn Gateway.new(bounds: Bounds = usual_bounds, checkouts: Int = 30, exports: Int 
 
 fn Gateway.allowance(self, class: Traffic = :export) -> Int {
   @limiter.allowance_for(class) else panic("the class is paced")
-}
-
-// Takes permits until the class holds `most` or is refused, and returns how many it holds.
-fn Gateway.top_up(edit self, class: Traffic, most: Int = 1000) -> ignorable Int {
-  edit held = @held.get_or_insert(class, Deque())
-  while held.size < most {
-    held.push_back(@limiter.acquire(class, start) catch _ { break })
-  }
-
-  held.size
-}
-
-fn Gateway.finish(
-  edit self,
-  class: Traffic,
-  outcome: Outcome = :succeeded,
-  latency: Duration = 10ms,
-) -> ignorable Permit {
-  permit = @held[class].pop_front() else panic("the class holds a permit")
-  expect @limiter.release(permit, start + latency, outcome)
-  permit
-}
-
-// Has `count` requests succeed, and tops the class up before each.
-fn Gateway.serve(edit self, class: Traffic, count: Int, kept_at: Int = 1000) {
-  for _ in 0..count {
-    @top_up(class, kept_at)
-    @finish(class)
-  }
 }
 
 test "only a paced class has an allowance, which starts at the minimum" {
@@ -186,10 +152,6 @@ test "a paced class that comes second can still earn an even part" {
 fn Gateway.fail_checkout(edit self) {
   expect @top_up(:checkout, 1) == 1
   @finish(:checkout, :failed)
-}
-
-fn Gateway.ignore_all(edit self, class: Traffic) {
-  while not @held[class].is_empty() { @finish(class, :ignored) }
 }
 
 test "a cut lowers the allowance to the room, and only the class itself can earn that back" {
