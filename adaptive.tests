@@ -74,6 +74,19 @@ test "bounds that contradict each other are refused" {
   expect Limiter<Traffic>.new(Bounds { min: 2, max: 5, initial: each(1, 6) }) fails :bad_bounds
 }
 
+test "a refusal is shown as its reason" {
+  expect "{Refusal.at_limit}" == "the concurrency limit has been reached"
+  expect "{Refusal.reserved_for_others}" == "the remaining permits are reserved for other classes"
+  expect "{Refusal.at_allowance}" == "the class is paced, and already holds its allowance"
+}
+
+test "a setup error is shown as the fault in the settings" {
+  expect "{SetupError.bad_bounds}" == "the bounds must have 1 <= min <= initial <= max"
+  expect "{SetupError.negative_share}" == "a share can't be negative"
+  expect "{SetupError.repeated_class}" == "a class can have only one share"
+  expect "{SetupError.shares_over_100}" == "the shares add up to more than 100 percent"
+}
+
 test "failures cut the limit by a tenth each, down to its minimum" {
   var limiter = Limiter<Traffic>.new(Bounds { min: 8, max: 20, initial: 14 })
   for expected in [12, 10, 9, 8, 8] {
@@ -231,6 +244,12 @@ test "a release that's timed before its grant frees the permit, and teaches noth
   }
 
   expect limiter.limit() == 1
+}
+
+test "a failure that's timed before its grant still cuts the limit" {
+  var limiter = Limiter<Traffic>.new(Bounds { min: 10, max: 100, initial: 100 })
+  expect limiter.release(limiter.acquire(:bulk, start), start - 1s, :failed)
+  expect limiter.in_flight() == 0 and limiter.limit() == 90
 }
 
 // Finishes requests one at a time until the limit moves, and returns how many that took.

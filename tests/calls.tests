@@ -50,6 +50,19 @@ pub fn Gateway.serve(edit self, class: Traffic, count: Int, kept_at: Int = 1000)
   }
 }
 
+// Serves a class, and returns the number of each success that changed the limit, with the new
+// limit.
+pub fn Gateway.serve_and_list_changes(edit self, class: Traffic, count: Int) -> List<(Int, Int)> {
+  var changes = List<(Int, Int)>()
+  for number in 1..=count {
+    limit = @limiter.limit()
+    @serve(class, 1)
+    if @limiter.limit() != limit { changes.push((number, @limiter.limit())) }
+  }
+
+  changes
+}
+
 pub fn Gateway.ignore_all(edit self, class: Traffic) {
   while not @held[class].is_empty() { @finish(class, :ignored) }
 }

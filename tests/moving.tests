@@ -195,6 +195,20 @@ test "a move can't take a permit that its old class has reserved" {
   expect take_all(edit limiter, :checkout).size == 1
 }
 
+test "if the shares come to 100%, even a lone permit can move only to another reservation" {
+  shares: List<Share<Traffic>> = [
+    Share { class: :checkout, percent: 30 },
+    Share { class: :search, percent: 70 },
+    Share { class: :report, percent: 0 },
+  ]
+
+  var limiter = Limiter<Traffic>.new(Bounds { min: 10, max: 100, initial: 100 }, shares)
+  permit = limiter.acquire(:search, start)
+  expect not limiter.move(permit, :report)
+  expect not limiter.move(permit, :unlisted)
+  expect limiter.move(permit, :checkout)
+}
+
 test "a class can give up just what it holds beyond its share, however full the limiter is" {
   var limiter = gateway()
   searches = take_all(edit limiter, :search)

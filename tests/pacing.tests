@@ -245,6 +245,19 @@ test "a failure or a climb during a probe is a cut like any other" {
   expect gateway.allowance() == gateway.limiter.limit() < 50
 }
 
+test "the end of a probe doesn't restore an allowance that a failure cut during it" {
+  shares = [Share { class: Traffic.export, percent: 0, is_paced: true }]
+  var gateway = Gateway { limiter: Limiter.new(usual_bounds, shares) }
+  while gateway.limiter.limit() == 100 { gateway.serve(:export, 1) }
+  expect gateway.limiter.limit() == 50 and gateway.allowance() == 100
+  gateway.finish(:export, :failed)
+  expect gateway.limiter.limit() == 45 and gateway.allowance() == 45
+
+  gateway.ignore_all(:export)
+  limits = gateway.serve_and_list_changes(:unlisted, 1000).map(((_, limit)) => limit)
+  expect limits == [90, 99, 100] and gateway.allowance() == 45
+}
+
 test "the largest limit can be paced and cut" {
   most = Int.max_value()
   var gateway = Gateway.with_reports(Bounds { min: most - 1, max: most, initial: most })
