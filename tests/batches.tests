@@ -1,57 +1,51 @@
 // Tries the heuristic on a healthy service whose caller works in batches, as a crawler or an export
 // does. The requests of a batch start together, so they finish in order from quickest to slowest.
 
-import adaptive { Bounds, Limiter, Permit, Share }
-import random
+import adaptive { Bounds, Share }
+import ./dice { Dice }
+import ./world { Traffic, World }
 
 // One request in `one_in` takes `miss`, and the others 5 ms. If it's spread, those are the means of
 // exponential times.
 data Service { one_in: Int = 1, miss: Duration = 5ms, is_spread: Bool = false }
 
-type World {
-  limiter: Limiter<Int>,
-  rng: random.Rng,
-  now: MonotonicTime = MonotonicTime.distant_past(),
+fn Service.draw_work(self, edit dice: Dice) -> Duration {
+  mean = if dice.is_one_in(@one_in) { @miss } else { 5ms }
+  if @is_spread { dice.exponential(mean) } else { mean }
 }
 
-fn World.new(seed: Int, min_limit: Int) -> World {
-  World { limiter: Limiter.new(Bounds { min: min_limit, max: 2000 }), rng: random.new(seed) }
+fn World.seeded(seed: Int, min_limit: Int, shares: [Share<Traffic>] = []) -> World {
+  World.new(Bounds { min: min_limit, max: 2000 }, shares, Dice.new(seed), :oldest_first)
 }
 
-fn World.draw_work(edit self, service: Service) -> Duration {
-  mean = if @rng.below(service.one_in) == 0 { service.miss } else { 5ms }
-  factor = if service.is_spread { -(1.0 - @rng.float()).ln() } else { 1.0 }
-  Duration.from_float_seconds(mean.float_seconds() * factor) else panic("the work is finite")
+// Starts a batch, and returns how many of its requests were refused. `class_at` gives the class of
+// each by its place in the batch.
+fn World.start_batch(edit self, service: Service, size: Int, class_at: fn(Int) -> Traffic) -> Int {
+  for at in 0..size {
+    request = @ask(class_at(at)) else return size - at
+    @start(request, service.draw_work(edit @dice))
+  }
+
+  0
 }
 
 // Sends a batch, waits for all of it, and returns how many of its requests were refused.
 fn World.send(edit self, service: Service, size: Int) -> Int {
-  var running = List<(Permit, Duration)>()
-  while running.size < size {
-    permit = @limiter.acquire(0, @now) catch _ { break }
-    running.push((permit, @draw_work(service)))
-  }
-
-  running.sort_by_int(((_, work)) => work.micros())
-  start = @now
-  for (permit, work) in running {
-    @now = start + work
-    @limiter.release(permit, @now, :succeeded)
-  }
-
-  size - running.size
+  refused = @start_batch(service, size, _ => :lookup)
+  while @running.size > 0 { @finish_next() }
+  refused
 }
 
 test "a healthy service admits whole batches of 1,000" {
   service = each(Service { one_in: 2, miss: 15ms }, Service { is_spread: true })
-  var world = World.new(each(1, 2, 3), min_limit: each(10, 200))
+  var world = World.seeded(each(1, 2, 3), min_limit: each(10, 200))
   for _ in 0..400 { _ = world.send(service, 1000) }
   for _ in 0..200 { expect world.send(service, 1000) == 0 }
 }
 
 // The number of batches before 200 in a row are admitted whole.
 fn batches_to_learn(service: Service, size: Int, seed: Int, most: Int) -> Int {
-  var world = World.new(seed, min_limit: 10), sent = 0, learning = 0
+  var world = World.seeded(seed, min_limit: 10), sent = 0, learning = 0
   while sent < learning + 200 {
     sent += 1
     if world.send(service, size) > 0 { learning = sent }
@@ -91,7 +85,7 @@ test "batches are admitted whole within the times that README.md gives" {
 
 test "after the worst time that README.md gives, hardly any of an uneven batch is refused" {
   set_time_limit(120s)
-  var world = World.new(each(1..=12), min_limit: 10), refused = 0
+  var world = World.seeded(each(1..=12), min_limit: 10), refused = 0
   for _ in 0..4600 { _ = world.send(cached_and_spread, 600) }
   for _ in 0..200 { refused += world.send(cached_and_spread, 600) }
   expect refused < 200 * 600 / 100
@@ -111,7 +105,7 @@ test "a healthy service has hardly any requests refused, however they're batched
 ) {
   set_time_limit(120s)
   service = Service { one_in: shape.0, miss: shape.1 * 1ms, is_spread: shape.2 }
-  var world = World.new(seed, min_limit: max(largest * min_percent / 100, 10))
+  var world = World.seeded(seed, min_limit: max(largest * min_percent / 100, 10))
 
   // The limit grows by its square root each round, and uneven latency makes the rounds longer.
   var batches = 0
@@ -123,7 +117,7 @@ test "a healthy service has hardly any requests refused, however they're batched
 
   var sent = 0, refused = 0
   while sent < 100_000 {
-    size = if is_ragged { world.rng.between(1, largest) } else { largest }
+    size = if is_ragged { 1 + world.dice.below(largest) } else { largest }
     refused += world.send(service, size)
     sent += size
   }
@@ -131,47 +125,30 @@ test "a healthy service has hardly any requests refused, however they're batched
   expect refused < 1000
 }
 
-// Requests ask as an unlisted class, or as this one, which they all turn out to be in.
-const report = 1
-
-fn World.with_reports(seed: Int, min_limit: Int) -> World {
-  shares = [Share { class: report, percent: 0 }]
-  World {
-    limiter: Limiter.new(Bounds { min: min_limit, max: 2000 }, shares),
-    rng: random.new(seed),
-  }
-}
-
-// Sends a batch of 1,000 reports, and returns how many were refused. One in `late_one_in` is moved
-// there only as it ends. With a trickle, a report of its own follows every tenth release.
+// Sends a batch of 1,000 reports, and returns how many were refused. One in `late_one_in` asks as
+// an unlisted class, and is moved only as it ends. With a trickle, a report of its own follows
+// every tenth release.
 fn World.send_reports(edit self, service: Service, late_one_in: Int, has_trickle: Bool) -> Int {
-  var running = List<(Permit, Duration)>()
-  while running.size < 1000 {
-    class = if running.size % late_one_in == 0 { 0 } else { report }
-    permit = @limiter.acquire(class, @now) catch _ { break }
-    running.push((permit, @draw_work(service)))
-  }
-
-  running.sort_by_int(((_, work)) => work.micros())
-  start = @now
-  for at, (permit, work) in running {
-    @now = start + work
-    expect @limiter.move(permit, report)
-    @limiter.release(permit, @now, :succeeded)
+  refused = @start_batch(service, 1000, at => if at % late_one_in == 0 { :lookup } else { :report })
+  for at in 0..1000 - refused {
+    request = @end_next()
+    expect @limiter.move(request.permit, :report)
+    @release(request)
     if has_trickle and at % 10 == 0 {
-      extra = @limiter.acquire(report, @now - @draw_work(service)) catch _ { continue }
+      extra = @limiter.acquire(:report, @now - service.draw_work(edit @dice)) catch _ { continue }
       @limiter.release(extra, @now, :succeeded)
     }
   }
 
-  1000 - running.size
+  refused
 }
 
 test "a healthy service admits whole batches whose requests are moved as they end" {
   set_time_limit(120s)
   service = Service { one_in: 2, miss: 15ms }
   (late_one_in, has_trickle) = each((1, false), (2, false), (1, true))
-  var world = World.with_reports(each(1, 2, 3), min_limit: each(10, 200))
+  shares = [Share { class: Traffic.report, percent: 0 }]
+  var world = World.seeded(each(1, 2, 3), each(10, 200), shares)
   for _ in 0..400 { _ = world.send_reports(service, late_one_in, has_trickle) }
   for _ in 0..200 {
     expect world.send_reports(service, late_one_in, has_trickle) == 0

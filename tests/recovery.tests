@@ -1,68 +1,41 @@
 // Tries the heuristic on a simulated service that gets quicker after a slow spell.
 
-import adaptive { Bounds, Limiter, Outcome, Permit }
-import random
+import adaptive { Bounds, Outcome }
+import ./dice { Dice }
+import ./world { Request, World, plenty }
 
 // Each caller asks again when its request ends, or after the next release if it's refused. Work
 // varies by up to 20% either way.
-data Spell { callers: Int, work: Duration, workers: Int = 1_000_000 }
+data Spell { callers: Int, work: Duration, workers: Int = plenty }
 
-data Job { permit: Permit, granted: MonotonicTime }
-data Running { job: Job, ends: MonotonicTime }
-
-type World {
-  limiter: Limiter<Int>,
-  rng: random.Rng,
-  now: MonotonicTime = MonotonicTime.distant_past(),
-  queue: Deque<Job> = Deque(),
-  running: Heap<Running> = Heap(),
+fn World.within(bounds: Bounds, seed: Int = 1) -> World {
+  World.new(bounds, [], Dice.new(seed), :heap_order)
 }
 
-fn World.new(bounds: Bounds, seed: Int = 1) -> World {
-  World { limiter: Limiter.new(bounds), rng: random.new(seed) }
-}
-
-fn ends_first(a: Running, b: Running) -> Bool { a.ends < b.ends }
-
-// Goes on to the next release, and returns that request's latency.
-fn World.step(edit self, spell: Spell, outcome: Outcome = :succeeded) -> ignorable Duration {
-  while @limiter.in_flight() < spell.callers {
-    permit = @limiter.acquire(0, @now) catch _ { break }
-    @queue.push_back(Job { permit, granted: @now })
-  }
-
-  while @running.size < spell.workers and @queue.pop_front() is some(job) {
-    ends = @now + spell.work * @rng.between(8000, 12_000) / 10_000
-    @running.push(Running { job, ends }, ends_first)
-  }
-
-  done = @running.pop(ends_first) else panic("an idle limiter always admits something")
-  @now = done.ends
-  @limiter.release(done.job.permit, @now, outcome)
-  @now - done.job.granted
+// Goes on to the next release.
+fn World.step(edit self, spell: Spell, outcome: Outcome = :succeeded) {
+  while @limiter.in_flight() < spell.callers and @enqueue(:lookup) {}
+  @fill_workers(spell.workers, (edit dice, _) => dice.steady(spell.work))
+  @release(Request { ..@end_next(), outcome })
 }
 
 // Returns the mean latency.
 fn World.run(edit self, spell: Spell, span: Duration) -> ignorable Duration {
-  var total = 0s, count = 0
+  @begin_report()
   deadline = @now + span
-  while @now < deadline {
-    total += @step(spell)
-    count += 1
-  }
-
-  total / count
+  while @now < deadline { @step(spell) }
+  @report.all.mean_latency()
 }
 
 // Callers take up to 1,000 permits, and release them together after exactly `work`.
 fn World.wave(edit self, work: Duration, outcome: Outcome) {
-  permits = List.filled_by(min(@limiter.limit(), 1000), _ => @limiter.acquire(0, @now))
+  permits = List.filled_by(min(@limiter.limit(), 1000), _ => @limiter.acquire(:lookup, @now))
   @now += work
   for permit in permits { @limiter.release(permit, @now, outcome) }
 }
 
 fn World.after_outage(min_limit: Int) -> World {
-  var world = World.new(Bounds { min: min_limit, max: 2000, initial: 1000 })
+  var world = World.within(Bounds { min: min_limit, max: 2000, initial: 1000 })
   for _ in 0..20 { world.wave(1s, :succeeded) }
   while world.limiter.limit() > min_limit { world.wave(1s, :failed) }
   world
@@ -86,7 +59,7 @@ test "a service that comes back from an outage twice as quick isn't held at the 
 }
 
 test "an overload that comes a quiet minute after a slow spell is cut" {
-  var world = World.new(Bounds { min: 10, max: 2000 }, each(1, 2, 3))
+  var world = World.within(Bounds { min: 10, max: 2000 }, each(1, 2, 3))
   world.run(Spell { callers: 1000, work: 1s }, 300s)
   world.run(Spell { callers: 10, work: 10ms }, 60s)
 
@@ -163,7 +136,7 @@ test "a few of the old latencies after a fall, the limit can move, however the l
   set_time_limit(120s)
   slow = Spell { callers: before.0, work: before.1 * 1ms }
   quick = Spell { callers, work: slow.work / speedup }
-  var world = World.new(Bounds { min: min_limit, max: 1_000_000, initial: 1000 }, seed)
+  var world = World.within(Bounds { min: min_limit, max: 1_000_000, initial: 1000 }, seed)
   world.run(slow, slow.work * before.2)
   world.expect_to_recover(slow, ending, quick)
 }
@@ -171,7 +144,7 @@ test "a few of the old latencies after a fall, the limit can move, however the l
 test "a lone caller doesn't have to finish what was being measured for a crowd" {
   (ending, span) = each((Ending.collapse, 200ms), (Ending.smooth, 200ms), (Ending.smooth, 4s))
   slow = Spell { callers: each(166, 1000), work: 100ms }
-  var world = World.new(Bounds { min: 1, max: 1_000_000, initial: 1000 }, 0)
+  var world = World.within(Bounds { min: 1, max: 1_000_000, initial: 1000 }, 0)
   world.run(slow, span)
   world.expect_to_recover(slow, ending, Spell { callers: 1, work: 20ms })
 }

@@ -1,10 +1,9 @@
 // Tries the heuristic on a simulated service, which has a number of workers and a queue. Its
 // callers always have more work, so the best limit is close to the number of workers.
 
-import adaptive { Bounds, Limiter, Outcome, Permit, Share }
-import random
-
-type Traffic = quick | slow
+import adaptive { Bounds, Share }
+import ./dice { Dice, scaled }
+import ./world { Request, Traffic, World }
 
 // How much the work varies from one request to the next.
 type Spread = constant | uniform | exponential
@@ -13,106 +12,84 @@ data Service {
   workers: Int,
   work: Duration = 10ms,
   spread: Spread,
-  slow_percent: Int = 0,   // A slow request is 100 times the work.
+  slow_percent: Int = 0,   // These are exports, which are 100 times the work.
   has_queue: Bool = true,  // If not, a request fails when every worker is busy.
 }
 
-data Job { permit: Permit, class: Traffic }
-data Running { permit: Permit, ends: MonotonicTime }
-
-// Means over a run. `load` is requests in flight and `busy` is workers at work, both per worker.
-data Report { load: F64, busy: F64, failed: F64, lowest_limit: Int }
-
-type World {
-  limiter: Limiter<Traffic>,
-  rng: random.Rng,
-  now: MonotonicTime = MonotonicTime.distant_past(),
-  queue: Deque<Job> = Deque(),
-  running: Heap<Running> = Heap(),
+fn Service.work_for(self, edit dice: Dice, class: Traffic) -> Duration {
+  mean = if class is :export { @work * 100 } else { @work }
+  match @spread {
+    :constant => mean
+    :uniform => scaled(mean, 1.5 - dice.fraction())
+    :exponential => dice.exponential(mean)
+  }
 }
 
-fn World.new(initial: Int) -> World {
+fn World.starting_at(initial: Int) -> World {
   World.within(Bounds { min: 1, max: 1000, initial }, seed: each(1, 2, 3))
 }
 
 fn World.within(bounds: Bounds, seed: Int) -> World {
-  shares = [Share { class: Traffic.slow, percent: 0 }]
-  World { limiter: Limiter.new(bounds, shares), rng: random.new(seed) }
-}
-
-fn ends_first(a: Running, b: Running) -> Bool { a.ends < b.ends }
-
-fn World.work_for(edit self, service: Service, class: Traffic) -> Duration {
-  factor = match service.spread {
-    :constant => 1.0
-    :uniform => 0.5 + @rng.float()
-    :exponential => -(1.0 - @rng.float()).ln()
-  }
-
-  mean = if class is :slow { service.work * 100 } else { service.work }
-  Duration.from_float_seconds(mean.float_seconds() * factor) else panic("the work is finite")
+  World.new(bounds, [Share { class: :export, percent: 0 }], Dice.new(seed), :heap_order)
 }
 
 // Sends all that the limiter admits, and returns how many of those requests failed.
 fn World.send(edit self, service: Service) -> Int {
   var failures = 0
   loop {
-    class: Traffic = if @rng.below(100) < service.slow_percent { :slow } else { :quick }
-    permit = @limiter.acquire(class, @now) catch _ { break }
+    class: Traffic = if @dice.below(100) < service.slow_percent { :export } else { :lookup }
+    request = @ask(class) else break
     if service.has_queue or @limiter.in_flight() <= service.workers {
-      @queue.push_back(Job { permit, class })
+      @queue.push_back(request)
     } else {
-      @limiter.release(permit, @now, Outcome.failed)
+      @release(Request { ..request, outcome: :failed })
       failures += 1
     }
   }
 
-  while @running.size < service.workers and @queue.pop_front() is some(job) {
-    ends = @now + @work_for(service, job.class)
-    @running.push(Running { permit: job.permit, ends }, ends_first)
-  }
-
+  @fill_workers(service.workers, (edit dice, class) => service.work_for(edit dice, class))
   failures
 }
 
-fn World.run(edit self, service: Service, requests: Int) -> Report {
-  var load = 0, busy = 0, failures = 0, lowest_limit = @limiter.limit()
+// Means over the successes of a run, and not over its time. `load` is requests in flight and `busy`
+// is workers at work, both per worker.
+data Means { load: F64, busy: F64, failed: F64 }
+
+fn World.run(edit self, service: Service, requests: Int) -> Means {
+  var load = 0, busy = 0, failures = 0
+  @begin_report()
   for _ in 0..requests {
     failures += @send(service)
     load += @limiter.in_flight()
-    busy += @running.size
-    done = @running.pop(ends_first) else panic("an idle limiter always admits something")
-    @now = done.ends
-    @limiter.release(done.permit, @now, :succeeded)
-    lowest_limit = min(lowest_limit, @limiter.limit())
+    busy += @working
+    @finish_next()
   }
 
   scale = F64(requests * service.workers)
-  failed = F64(failures) / F64(requests)
-  Report { load: F64(load) / scale, busy: F64(busy) / scale, failed, lowest_limit }
+  Means { load: F64(load) / scale, busy: F64(busy) / scale, failed: F64(failures) / F64(requests) }
 }
 
 // After time to adapt, the workers are mostly busy, and queueing less than doubles latency.
 fn World.expect_to_settle(edit self, service: Service, requests: Int = 10_000) {
   _ = @run(service, requests)
-  report = @run(service, 10_000)
-  expect report.busy > 0.85 and report.load < 2.0
+  means = @run(service, 10_000)
+  expect means.busy > 0.85 and means.load < 2.0
 }
 
 test "the limit finds a service's capacity, and doesn't creep up from there" {
-  var world = World.new(1)
+  var world = World.starting_at(1)
   service = Service { workers: each(2, 10, 100), spread: each(Spread.all) }
   for _ in 0..3 { world.expect_to_settle(service) }
 }
 
 test "the limit follows capacity down and up again" {
-  var world = World.new(1)
+  var world = World.starting_at(1)
   spread = each(Spread.all)
   for workers in [100, 10, 100] { world.expect_to_settle(Service { workers, spread }) }
 }
 
 test "a service that gets slower for good, or faster, keeps its concurrency" {
-  var world = World.new(1)
+  var world = World.starting_at(1)
   spread = each(Spread.all)
   for work in [10ms, 40ms, 10ms] {
     world.expect_to_settle(Service { workers: 50, work, spread })
@@ -120,26 +97,27 @@ test "a service that gets slower for good, or faster, keeps its concurrency" {
 }
 
 test "a slowdown that load didn't cause is accepted well above the minimum" {
-  var world = World.new(1)
+  var world = World.starting_at(1)
   world.expect_to_settle(Service { workers: 100, spread: :uniform })
-  expect world.run(Service { workers: 100, work: 40ms, spread: :uniform }, 10_000).lowest_limit > 10
+  _ = world.run(Service { workers: 100, work: 40ms, spread: :uniform }, 10_000)
+  expect world.report.lowest_limit > 10
 }
 
 test "a baseline that was measured under overload is corrected" {
-  var world = World.new(100)
+  var world = World.starting_at(100)
   world.expect_to_settle(Service { workers: 10, spread: each(Spread.all) }, 30_000)
 }
 
 test "a few very slow requests among quick ones don't collapse the limit" {
-  var world = World.new(1)
+  var world = World.starting_at(1)
   service = Service { workers: 50, spread: each(Spread.all), slow_percent: 2 }
   _ = world.run(service, 10_000)
-  report = world.run(service, 20_000)
-  expect report.busy > 0.7 and report.load < 2.0
+  means = world.run(service, 20_000)
+  expect means.busy > 0.7 and means.load < 2.0
 }
 
 test "a service that sheds its excess is kept busy, with few failures" {
-  var world = World.new(each(1, 500))
+  var world = World.starting_at(each(1, 500))
   service = Service { workers: 50, spread: each(Spread.all), has_queue: false }
   world.expect_to_settle(service)
   expect world.run(service, 10_000).failed < 0.03
@@ -171,17 +149,17 @@ fn expect_to_settle_after(
   _ = world.run(Service { workers, spread }, 50_000 + 5 * slowest_ms * workers / 10)
 
   // They can pass for uneven latency, which lengthens the rounds, so a fair mean needs a long run.
-  report = world.run(Service { workers, spread }, 100_000)
-  expect report.lowest_limit < workers * headroom
+  means = world.run(Service { workers, spread }, 100_000)
+  expect world.report.lowest_limit < workers * headroom
 
   // A probe that led to nothing would pass that, so the limit has to stay down too.
-  expect report.load < 0.9 * F64(headroom)
+  expect means.load < 0.9 * F64(headroom)
 
   // With no jitter at all, the limit can repeat one cycle whose cuts never quite beat the baseline.
-  if spread is not :constant { expect report.load < 2.0 }
+  if spread is not :constant { expect means.load < 2.0 }
 
   // A service that's up to 1.5 times slower than it was is cut by half as soon as it has a queue.
-  expect report.busy > 0.7
+  expect means.busy > 0.7
 }
 
 type Workers = Int where 2 <= it <= 100
