@@ -96,6 +96,27 @@ type MissMs = Int where 5 <= it <= 500
 type BatchSize = Int where 10 <= it <= 600
 type MinPercent = Int where 1 <= it <= 100
 
+// Lets the limit grow to twice the largest batch, and returns how many of the next 100,000 requests
+// are refused. Ragged batches are of any size up to the largest.
+fn World.refusals_once_grown(edit self, service: Service, largest: Int, is_ragged: Bool) -> Int {
+  // The limit grows by its square root each round, and uneven latency makes the rounds longer.
+  var batches = 0
+  while @limiter.limit() < 2 * largest {
+    expect batches < 5000
+    _ = @send(service, largest)
+    batches += 1
+  }
+
+  var sent = 0, refused = 0
+  while sent < 100_000 {
+    size = if is_ragged { 1 + @dice.below(largest) } else { largest }
+    refused += @send(service, size)
+    sent += size
+  }
+
+  refused
+}
+
 test "a healthy service has hardly any requests refused, however they're batched" (
   shape: (OneIn, MissMs, Bool),
   largest: BatchSize,
@@ -106,23 +127,16 @@ test "a healthy service has hardly any requests refused, however they're batched
   set_time_limit(120s)
   service = Service { one_in: shape.0, miss: shape.1 * 1ms, is_spread: shape.2 }
   var world = World.seeded(seed, min_limit: max(largest * min_percent / 100, 10))
+  expect world.refusals_once_grown(service, largest, is_ragged) < 1000
+}
 
-  // The limit grows by its square root each round, and uneven latency makes the rounds longer.
-  var batches = 0
-  while world.limiter.limit() < 2 * largest {
-    expect batches < 5000
-    _ = world.send(service, largest)
-    batches += 1
-  }
-
-  var sent = 0, refused = 0
-  while sent < 100_000 {
-    size = if is_ragged { 1 + world.dice.below(largest) } else { largest }
-    refused += world.send(service, size)
-    sent += size
-  }
-
-  expect refused < 1000
+// The test above can draw this input, and fails if it does. The unevenness is too slight to
+// lengthen a round, so the slow end of a large batch and a small batch after it can pass for a
+// climb.
+test "known fault: ragged batches with slightly uneven latency can have over 1% refused" {
+  var world = World.seeded(3646144948, min_limit: 56)
+  service = Service { one_in: 9, miss: 17ms }
+  expect world.refusals_once_grown(service, largest: 165, is_ragged: true) == 1297
 }
 
 // Sends a batch of 1,000 reports, and returns how many were refused. One in `late_one_in` asks as
