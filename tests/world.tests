@@ -37,13 +37,17 @@ pub data Report {
   cuts: Int = 0,  // How often the limit fell, for any reason.
   all: Counts = Counts {},
   checkouts: Counts = Counts {},
+  longest_stop: Duration = 0s,  // The longest time in which no checkout was admitted.
   span: Duration = 0s,
-  held: Duration = 0s,    // The time of every permit in use, added up.
-  worked: Duration = 0s,  // The same for every busy worker.
+  held: Duration = 0s,     // The time of every permit in use, added up.
+  offered: Duration = 0s,  // The same for every permit within the limit.
+  worked: Duration = 0s,   // The same for every busy worker.
 }
 
 // These are means over time.
 pub fn Report.in_flight(self) -> F64 { @held.float_seconds() / @span.float_seconds() }
+
+pub fn Report.mean_limit(self) -> F64 { @offered.float_seconds() / @span.float_seconds() }
 
 pub fn Report.busy_workers(self) -> F64 { @worked.float_seconds() / @span.float_seconds() }
 
@@ -62,7 +66,10 @@ pub data World {
   running: Heap<Running> = Heap(),
   workers: Int = plenty,
   working: Int = 0,  // This can exceed `workers` just after some are lost.
+  asked: Int = 0,
   granted: Int = 0,
+  exports: Int = 0,  // How many are in flight.
+  last_checkout: MonotonicTime = start,
 }
 
 pub fn World.new(bounds: Bounds, shares: [Share<Traffic>], take dice: Dice, ties: Ties) -> World {
@@ -74,6 +81,7 @@ pub fn World.begin_report(edit self) { @report = Report { lowest_limit: @limiter
 
 // Asks for a permit. The caller has to queue, start or release the request.
 pub fn World.ask(edit self, class: Traffic) -> Request? {
+  @asked += 1
   @report.all.asked += 1
   if class is :checkout { @report.checkouts.asked += 1 }
   permit = @limiter.acquire(class, @now) catch _ {
@@ -82,6 +90,8 @@ pub fn World.ask(edit self, class: Traffic) -> Request? {
     return none
   }
 
+  if class is :checkout { @last_checkout = @now }
+  if class is :export { @exports += 1 }
   @granted += 1
   Request { permit, class, number: @granted - 1, granted: @now }
 }
@@ -114,9 +124,11 @@ pub fn World.has_end_by(self, time: MonotonicTime) -> Bool {
 
 // Moves the clock on. No request may end before then.
 pub fn World.wait_until(edit self, time: MonotonicTime) {
+  if time == @now { return }
   span = time - @now
   @report.span += span
   @report.held += span * @limiter.in_flight()
+  @report.offered += span * @limiter.limit()
   @report.worked += span * min(@working, @workers)
   @now = time
 }
@@ -132,8 +144,13 @@ pub fn World.end_next(edit self) -> Request {
 pub fn World.release(edit self, request: Request) {
   limit = @limiter.limit()
   @limiter.release(request.permit, @now, request.outcome)
-  if @limiter.limit() < limit { @report.cuts += 1 }
-  @report.lowest_limit = min(@report.lowest_limit, @limiter.limit())
+  if @limiter.limit() < limit {
+    @report.cuts += 1
+    @report.lowest_limit = min(@report.lowest_limit, @limiter.limit())
+  }
+
+  if request.class is :export { @exports -= 1 }
+  @report.longest_stop = max(@report.longest_stop, @now - @last_checkout)
   if request.outcome is :ignored { return }
   @report.all.note_end(@now - request.granted)
   if request.class is :checkout { @report.checkouts.note_end(@now - request.granted) }
