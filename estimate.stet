@@ -3,9 +3,10 @@
 
 must only panic explicitly
 
-import ./latency { Baseline, Reading, Round, unless_slight }
+import ./latency { Baseline, Reading, Round }
 import ./probe { LongRequests, Probe, Watch }
 import ./sample { Sample }
+import ./unevenness { for_rounds, is_even }
 
 // A failure takes off one part in this many of the limit.
 const backoff_divisor = 10
@@ -27,6 +28,11 @@ const unevenness_kept = 0.95
 
 // A round of this many requests can't lack slow ones by luck, if at least one in 100 is slow.
 const telling_size = 2000.0
+
+// So the slow ones are gone if it's this many times more even than expected, and only this much of
+// the unevenness is then kept.
+const gone_factor = 10.0
+const unevenness_kept_once_gone = 0.5
 
 // The permits in use when a request succeeded.
 pub data Load {
@@ -144,8 +150,8 @@ fn Estimate.judge(edit self, reading: Reading, now: MonotonicTime) {
     // A rise would fill the gap with a queue, which the baselines would then come down to meet.
     for _, edit baseline in @baselines { baseline.lower(now) }
   } else if reading.agrees() {
-    @unevenness = max(reading.unevenness, unless_slight(faded(@unevenness, reading)))
-    if before_cut is not none and @unevenness > 0.0 {
+    @unevenness = max(reading.unevenness, for_rounds(faded(@unevenness, reading)))
+    if before_cut is not none and not is_even(@unevenness) {
       // One round is too noisy to say if the baselines are off, and the queue is at its shortest.
       for _, edit baseline in @baselines { baseline.refine() }
     } else if before_cut is not none and reading.slowdown < beaten_slowdown {
@@ -167,8 +173,8 @@ fn Estimate.judge(edit self, reading: Reading, now: MonotonicTime) {
 // What's left of the unevenness after a round that agreed. The stragglers of a slow spell can make
 // rounds very long, so it has to go quickly once they're plainly gone.
 fn faded(unevenness: F64, reading: Reading) -> F64 {
-  is_gone = reading.size >= telling_size and reading.unevenness < unevenness / 10.0
-  unevenness * if is_gone { 0.5 } else { unevenness_kept }
+  is_gone = reading.size >= telling_size and reading.unevenness < unevenness / gone_factor
+  unevenness * if is_gone { unevenness_kept_once_gone } else { unevenness_kept }
 }
 
 // Whether the load really fell after a cut, and latency stayed about where it was. If the cause is
@@ -249,11 +255,11 @@ fn Estimate.conclude_probe(
 
   // With uneven latency the limit has to grow back. Permits that all came back at once would send a
   // wave of quick requests and then one of slow ones, which would pass for a climb.
-  if probe.before.unevenness() > 0.0 { @return_to = 0 }
+  if not is_even(probe.before.unevenness()) { @return_to = 0 }
   if probe.has_helped() {
     // The baselines were measured with a queue in them, which also evened latency out.
     @baselines.clear()
-    @unevenness = unless_slight(probe.after.unevenness_within_kinds())
+    @unevenness = for_rounds(probe.after.unevenness_within_kinds())
     @round = Round.new()
     @return_to = 0
     @start_probe(probe.after, in_flight, find_long(probe.after))

@@ -1,11 +1,10 @@
 // Compares recent latency with a long-run baseline. A slowdown is a latency divided by its
-// baseline, so 1 is normal for quick and slow requests alike.
-//
-// Unevenness is the variance of latency divided by the square of its mean. It's 0 if latency is
-// constant, and about n if one request in n takes nearly all of the time. The number of requests
-// that a trustworthy mean needs grows in proportion to it. The sizes below are for even latency.
+// baseline, so 1 is normal for quick and slow requests alike. The sizes below are for even
+// latency.
 
 must only panic explicitly
+
+import ./unevenness { Tally, for_rounds }
 
 // Latency agrees with the baseline up to this slowdown.
 const tolerated_slowdown = 1.5
@@ -33,11 +32,6 @@ const min_round_size = 30
 // To show a climb in uneven latency, a round must exceed the tolerance by about this many of its
 // slow requests.
 const climb_evidence = 30.0
-
-// Rounds a slight unevenness down to 0, so that it doesn't slow any measurement.
-pub fn unless_slight(unevenness: F64) -> F64 {
-  if unevenness < 0.5 { 0.0 } else { unevenness }
-}
 
 // A request that's too quick for the clock counts as one tick, so that no mean is 0.
 pub fn to_micros(latency: Duration) -> F64 { F64(max(latency, 1us).micros()) }
@@ -143,13 +137,11 @@ fn Reading.excess(self) -> F64 { @slowdown - @error - tolerated_slowdown }
 // lasts about as long as one request. If latency is uneven, it lasts as long as a slow one.
 pub type Round {
   is_brief: Bool = false,
-  size: F64 = 0.0,  // A float can't overflow, however long the round lasts.
+  slowdowns: Tally = Tally.new(),
+  worst_slowdown: F64 = 0.0,
   peak_load: Size = 0,
   deepest_fall: Int = 0,  // The most that the load has been below its peak so far.
   load_sum: F64 = 0.0,
-  slowdown_sum: F64 = 0.0,
-  square_sum: F64 = 0.0,
-  worst_slowdown: F64 = 0.0,
 }
 
 pub fn Round.new() -> Round { Round {} }
@@ -162,14 +154,12 @@ pub fn Round.allow_for_fall_from(edit self, load: Size) { @peak_load = max(@peak
 
 // Adds a success. If that completes the round, this returns its reading and starts another.
 pub fn Round.add(edit self, slowdown: F64, in_flight: Size, unevenness: F64 = 0.0) -> Reading? {
-  @size += 1.0
+  @slowdowns.add(slowdown)
+  @worst_slowdown = max(@worst_slowdown, slowdown)
   @peak_load = max(@peak_load, in_flight)
   @deepest_fall = max(@deepest_fall, @peak_load - in_flight)
   @load_sum += F64(in_flight)
-  @slowdown_sum += slowdown
-  @square_sum += slowdown * slowdown
-  @worst_slowdown = max(@worst_slowdown, slowdown)
-  if @size < @least_size() { return none }
+  if @slowdowns.count < @least_size() { return none }
 
   reading = @reading(unevenness)
   if not @is_conclusive(reading, unevenness) { return none }
@@ -188,26 +178,18 @@ fn Round.is_conclusive(self, reading: Reading, unevenness: F64) -> Bool {
   // most half of the round. They're allowed for twice over, since the unevenness is only a rough
   // measure of what each one adds.
   twice_fall = 2.0 * F64(@deepest_fall)
-  @size >= twice_fall and @size * reading.excess() > (climb_evidence + twice_fall) * unevenness
+  reading.size >= twice_fall
+    and reading.size * reading.excess() > (climb_evidence + twice_fall) * unevenness
 }
 
 fn Round.reading(self, expected_unevenness: F64) -> Reading {
-  slowdown = @slowdown_sum / @size
-  whole = variance(@size, @slowdown_sum, @square_sum)
+  (size, slowdown) = (@slowdowns.count, @slowdowns.mean())
 
   // One straggler doesn't make a service uneven, but it confirms that an uneven one still is. So
   // the worst request counts only toward the unevenness that was expected.
-  worst = @worst_slowdown
-  rest = variance(@size - 1.0, @slowdown_sum - worst, @square_sum - worst * worst)
-  scale = slowdown * slowdown
-  unevenness = unless_slight(max(rest / scale, min(whole / scale, expected_unevenness)))
-  error = (whole / (@size - 1.0)).sqrt()
-  is_rough = @size < @least_size() * (1.0 + expected_unevenness)
-  Reading { slowdown, error, load: @load_sum / @size, unevenness, size: @size, is_rough }
-}
-
-// Rounding can leave the variance of equal numbers just below 0.
-pub fn variance(count: F64, sum: F64, square_sum: F64) -> F64 {
-  mean = sum / count
-  max(square_sum / count - mean * mean, 0.0)
+  of_rest = @slowdowns.without(@worst_slowdown).variance() / (slowdown * slowdown)
+  unevenness = for_rounds(max(of_rest, min(@slowdowns.unevenness(), expected_unevenness)))
+  error = (@slowdowns.variance() / (size - 1.0)).sqrt()
+  is_rough = size < @least_size() * (1.0 + expected_unevenness)
+  Reading { slowdown, error, load: @load_sum / size, unevenness, size, is_rough }
 }

@@ -4,12 +4,20 @@
 must only panic explicitly
 
 import ./sample { Sample }
+import ./unevenness { is_even }
 
 // The fewest requests that a probe measures, if latency is even.
 const min_probe_size = 150.0
 
 // How many of the slowest latencies a probe lasts, roughly, if latency is uneven.
 const uneven_span = 4.0
+
+// Growing back from half of the maximum takes about 0.6 times its square root in rounds, and each
+// loses up to half of the maximum. Their product is a little under a third.
+const regrowth_divisor = 3.0
+
+// What a halving leaves of the limit, if there are no long requests.
+const whole_halving = 0.5
 
 // A probe waits for this many successes for each request that it's expected to cost.
 const wait_factor = 40.0
@@ -58,8 +66,8 @@ fn probe_cost(max_limit: Int, unevenness: F64) -> F64 {
   require max_limit >= 1
 
   while_halved = max(F64(max_limit), 2.0 * probe_size(halved(max_limit), unevenness))
-  if unevenness == 0.0 { return while_halved }
-  while_halved + F64(max_limit) * F64(max_limit).sqrt() * (1.0 + unevenness) / 3.0
+  if is_even(unevenness) { return while_halved }
+  while_halved + F64(max_limit) * F64(max_limit).sqrt() * (1.0 + unevenness) / regrowth_divisor
 }
 
 // Decides when a probe is due. It counts successes, so how long they take doesn't matter.
@@ -102,7 +110,7 @@ pub fn Watch.observe(
 
   window = replace(edit @window, Sample.new())
   @unevenness = window.unevenness()
-  is_urgent = not @has_probed and max_limit > largest_patient_limit and @unevenness == 0.0
+  is_urgent = not @has_probed and max_limit > largest_patient_limit and is_even(@unevenness)
   if @waited < @wait(max_limit) and not is_urgent { return none }
 
   @waited = min(@waited - @wait(max_limit), 0.0)
@@ -159,13 +167,17 @@ pub fn Probe.add(edit self, kind: Kind, latency: Duration, in_flight: Size) -> B
 // If latency has fallen only a little, the long requests may be what overloads the service. Another
 // halving would then just starve the rest, until some of the long ones have ended.
 fn Probe.is_waiting_for_long(self) -> Bool {
-  @after.size() * F64(@long.count) < @long.total_age and @has_helped() and not @has_fallen_by(0.5)
+  @after.size() * F64(@long.count) < @long.total_age
+    and @has_helped()
+    and not @has_fallen_as_for(whole_halving)
 }
 
-// Whether latency fell with the limit. Halving the limit has to take off about a fifth, since it
-// takes off a quarter if only half of the latency depends on the load.
-pub fn Probe.has_helped(self) -> Bool { @has_fallen_by(@limit_ratio) }
+// Whether latency fell with the limit.
+pub fn Probe.has_helped(self) -> Bool { @has_fallen_as_for(@limit_ratio) }
 
-fn Probe.has_fallen_by(self, load_ratio: F64) -> Bool {
-  @after.is_below(@before, load_ratio.cbrt())
+// Whether latency fell enough for a limit that fell to `limit_ratio` of what it was. A halving
+// takes off a quarter if only half of the latency depends on the load, and has to pass. The cube
+// root asks it for a fifth, and asks less of a smaller step.
+fn Probe.has_fallen_as_for(self, limit_ratio: F64) -> Bool {
+  @after.is_below(@before, limit_ratio.cbrt())
 }

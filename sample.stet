@@ -3,33 +3,18 @@
 
 must only panic explicitly
 
-import ./latency { to_micros, variance }
+import ./latency { to_micros }
+import ./unevenness { Tally, for_probes }
 
 // How many standard errors a comparison allows for luck.
 const luck_allowance = 1.5
 
-// The unevenness of latency that's anywhere within about half of its mean.
-const jitter = 0.1
-
 // A request is long if it takes more than this many times the mean.
 const long_factor = 4.0
 
-// Latencies in microseconds.
-type Tally { count: F64 = 0.0, sum: F64 = 0.0, square_sum: F64 = 0.0 }
-
-fn Tally.add(edit self, micros: F64) {
-  @count += 1.0
-  @sum += micros
-  @square_sum += micros * micros
-}
-
-fn Tally.mean(self) -> F64 { @sum / @count }
-
-fn Tally.unevenness(self) -> F64 { variance(@count, @sum, @square_sum) / (@mean() * @mean()) }
-
-// The latencies of a stretch of requests.
+// The latencies of a stretch of requests, in microseconds.
 pub type Sample<Kind: Key + Copy + Owned> {
-  whole: Tally = Tally {},
+  whole: Tally = Tally.new(),
   kinds: Map<Kind, Tally> = Map(),
 }
 
@@ -38,7 +23,7 @@ pub fn Sample.new() -> Sample<Kind> { Sample {} }
 pub fn Sample.add(edit self, kind: Kind, latency: Duration) {
   micros = to_micros(latency)
   @whole.add(micros)
-  @kinds.get_or_insert(kind, Tally {}).add(micros)
+  @kinds.get_or_insert(kind, Tally.new()).add(micros)
 }
 
 pub fn Sample.size(self) -> F64 { @whole.count }
@@ -59,8 +44,7 @@ pub fn Sample.unevenness_within_kinds(self) -> F64 {
 
 // How much requests differ, whether within a kind or between kinds. It's 0 for mere jitter.
 pub fn Sample.unevenness(self) -> F64 {
-  unevenness = max(@unevenness_within_kinds(), @whole.unevenness())
-  if unevenness < jitter { 0.0 } else { unevenness }
+  for_probes(max(@unevenness_within_kinds(), @whole.unevenness()))
 }
 
 // Whether latency is under `fraction` of what it was before, by more than luck would explain. Each
