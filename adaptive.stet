@@ -11,10 +11,11 @@ must only panic explicitly
 part allowances
 
 import ./cohort { Cohort }
-import ./estimate { Estimate, Load }
+import ./estimate { Estimate }
 import ./pace { Pace }
 import ./probe { LongRequests }
 import ./sample { Sample }
+import ./success { Success }
 
 // The right to run one request. It can be copied, since only its first release counts.
 //
@@ -457,7 +458,10 @@ fn Limiter.learn_from_success(
   peers = @lanes.get(class)?.peers()
   kind: Class? = if peers is none { none } else { class }
   limit = @limit()
-  load = Load {
+  success = Success {
+    kind,
+    latency,
+    now,
     in_flight,
     peers: peers else @in_flight(),
     was_full: replace(edit @was_full, false),
@@ -467,10 +471,7 @@ fn Limiter.learn_from_success(
   }
 
   is_cut = @estimate.note_success(
-    kind,
-    latency,
-    now,
-    load,
+    success,
     recent => find_long(@holders, @lanes, @next_number, recent, now),
   )
   if @paced_count == 0 { return }
@@ -502,16 +503,16 @@ fn find_long<Class: Key + Copy + Owned>(
   recent: Sample<Class?>,
   now: MonotonicTime,
 ) -> LongRequests {
-  var count: Size = 0, total_age = 0.0
+  var count: Size = 0, later_grants = 0.0
   for permit, class in holders {
     kind: Class? = if lanes.has(class) { class } else { none }
     if recent.is_long(kind, now - permit.granted_at) {
       count += 1
-      total_age += F64(next_number) - F64(permit.number)
+      later_grants += F64(next_number) - F64(permit.number)
     }
   }
 
-  LongRequests { count, total_age }
+  LongRequests { count, later_grants }
 }
 
 // How many of the class's requests run together, counting those that are moved to it late.

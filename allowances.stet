@@ -70,7 +70,7 @@ fn adjust_allowances<Class: Key + Copy + Owned>(
 
 fn Lane.adjust(edit self, pool: Pool, is_cut: Bool) {
   claim @percent == old @percent and @held == old @held and (@pace is none) == (old @pace is none)
-  claim @excess(pool.limit) == (old self).excess(pool.limit)
+  claim @spec_borrowed(pool.limit) == (old self).spec_borrowed(pool.limit)
 
   (room, reserved) = (pool.room_for(self), @reserved(pool.limit))
   edit pace = @pace else return
@@ -119,6 +119,7 @@ fn Pool.room_for(self, lane: Lane) -> i128 {
   lane.reserved(@limit) + max(left, @even_part)
 }
 
+// How many permits a paced class holds beyond its reservation.
 fn Lane.borrowed(self, limit: Int) -> Int {
   require limit >= 0
 
@@ -129,7 +130,7 @@ fn Lane.borrowed(self, limit: Int) -> Int {
 
 spec fn room_in(lanes: [Lane], lane: Lane, limit: Int, paced_count: Int) -> Int {
   unreserved = limit - reserved_by(lanes, limit)
-  borrowed_by_others = borrowed_by(lanes, limit) - lane.excess(limit)
+  borrowed_by_others = borrowed_by(lanes, limit) - lane.spec_borrowed(limit)
   limit * lane.percent / 100
     + max(unreserved - borrowed_by_others, unreserved / max(paced_count, 1))
 }
@@ -193,9 +194,11 @@ spec fn reserved_by(lanes: [Lane], limit: Int) -> Int {
   lanes.sum(lane => limit * lane.percent / 100)
 }
 
-spec fn borrowed_by(lanes: [Lane], limit: Int) -> Int { lanes.sum(lane => lane.excess(limit)) }
+spec fn borrowed_by(lanes: [Lane], limit: Int) -> Int {
+  lanes.sum(lane => lane.spec_borrowed(limit))
+}
 
-// How many permits a paced class holds beyond its reservation.
-spec fn Lane.excess(self, limit: Int) -> Int {
+// What `borrowed` has to return. It's written out again, so that a slip there can't change this.
+spec fn Lane.spec_borrowed(self, limit: Int) -> Int {
   if @pace is none { 0 } else { max(@held - limit * @percent / 100, 0) }
 }

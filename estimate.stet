@@ -6,6 +6,7 @@ must only panic explicitly
 import ./latency { Baseline, Reading, Round }
 import ./probe { LongRequests, Probe, Watch }
 import ./sample { Sample }
+import ./success { Success }
 import ./unevenness { for_rounds, is_even }
 
 // A failure takes off one part in this many of the limit.
@@ -34,16 +35,6 @@ const telling_size = 2000.0
 const gone_factor = 10.0
 const unevenness_kept_once_gone = 0.5
 
-// The permits in use when a request succeeded.
-pub data Load {
-  in_flight: Size,                 // This includes that request.
-  peers: Size,                     // The most others of its kind that may be among them.
-  was_full: Bool = false,          // Callers have had every permit since the success before.
-  is_last_of_share: Bool = false,  // Its class has a reservation, and holds no other permit.
-}
-
-// Each Kind of request has its own baseline, so that a change in the mix doesn't look like
-// overload.
 pub type Estimate<Kind: Key + Copy + Owned> {
   pub readonly min_limit: Int,
   pub readonly max_limit: Int,
@@ -70,37 +61,36 @@ pub fn Estimate.new(min_limit: Int, max_limit: Int, limit: Int) -> Estimate<Kind
 // doesn't count as. `find_long` is only called when a probe is due to lower the limit.
 pub fn Estimate.note_success(
   edit self,
-  kind: Kind,
-  latency: Duration,
-  now: MonotonicTime,
-  load: Load,
+  success: Success<Kind>,
   find_long: fn(Sample<Kind>) -> LongRequests,
 ) -> ignorable Bool {
-  claim if @limit > old @limit { 2 * load.in_flight >= old @limit }
+  claim if @limit > old @limit { 2 * success.in_flight >= old @limit }
   claim if result { @limit < old @limit }
   claim @min_limit == old @min_limit and @max_limit == old @max_limit
 
   // The first requests to finish are the quickest, and would make the baseline too low. Those that
   // were running at a cut show the load from before it. Some may have failed since, and a probe
   // doesn't wait for the long ones.
-  running = max(load.in_flight - (@probe?.long.count else 0), 0)
+  running = max(success.in_flight - (@probe?.long.count else 0), 0)
   to_skip = min(@to_skip else running, running)
   @to_skip = max(to_skip - 1, 0)
   var is_cut = false
   if to_skip == 0 {
     limit = @limit
-    if @measure(kind, latency, now, load) is some(reading) { @judge(reading, now) }
+    if @measure(success) is some(reading) { @judge(reading, success.now) }
     is_cut = @limit < limit
-    @advance_probe(kind, latency, load, find_long)
+    @advance_probe(success, find_long)
   }
 
   // The rise waits for a busy moment, since a round may well end at the quiet end of a batch.
-  if @may_grow and @is_busy(load) { @grow() }
-  if not is_cut { @keep_share_going(load) }
+  if @may_grow and @is_busy(success) { @grow() }
+  if not is_cut { @keep_share_going(success) }
   is_cut
 }
 
-fn Estimate.is_busy(self, load: Load) -> Bool { load.in_flight >= @limit - load.in_flight }
+fn Estimate.is_busy(self, success: Success<Kind>) -> Bool {
+  success.in_flight >= @limit - success.in_flight
+}
 
 // Forgets the successes that were leading up to a rise. The next round is brief, since a long one
 // might never fit between failures, and the limit could then only fall.
@@ -115,17 +105,11 @@ pub fn Estimate.back_off(edit self) {
   @return_to -= @return_to.ceil_div(backoff_divisor)
 }
 
-fn Estimate.measure(
-  edit self,
-  kind: Kind,
-  latency: Duration,
-  now: MonotonicTime,
-  load: Load,
-) -> Reading? {
-  edit baseline = @baselines.get_or_insert(kind, Baseline.new())
-  slowdown = try baseline.observe(latency, now, @unevenness, load: load.peers)
-  if @probe is some(probe) { @round.allow_for_fall_from(probe.old_load) }
-  @round.add(slowdown, load.in_flight, @suspected_unevenness())
+fn Estimate.measure(edit self, success: Success<Kind>) -> Reading? {
+  edit baseline = @baselines.get_or_insert(success.kind, Baseline.new())
+  slowdown = try baseline.observe(success.latency, success.now, @unevenness, success.peers)
+  if @probe is some(probe) { @round.allow_for_fall_from(probe.old_in_flight) }
+  @round.add(slowdown, success.in_flight, @suspected_unevenness())
 }
 
 // A cut may have been for slow requests that are normal, but too rare to have been seen before.
@@ -148,7 +132,7 @@ fn Estimate.judge(edit self, reading: Reading, now: MonotonicTime) {
 
   if reading.has_fallen() {
     // A rise would fill the gap with a queue, which the baselines would then come down to meet.
-    for _, edit baseline in @baselines { baseline.lower(now) }
+    for _, edit baseline in @baselines { baseline.remeasure_after_fall(now) }
   } else if reading.agrees() {
     @unevenness = max(reading.unevenness, for_rounds(faded(@unevenness, reading)))
     if before_cut is not none and not is_even(@unevenness) {
@@ -181,7 +165,7 @@ fn faded(unevenness: F64, reading: Reading) -> F64 {
 // a queue, latency falls in step with the load, so the square root lies halfway between the two.
 // Latency that's still climbing settles nothing.
 fn was_futile(before: Reading, after: Reading) -> Bool {
-  load_ratio = after.load / before.load
+  load_ratio = after.mean_in_flight / before.mean_in_flight
   latency_ratio = after.slowdown / before.slowdown
   load_ratio <= clear_change and load_ratio.sqrt() < latency_ratio < 1.0 / clear_change
 }
@@ -205,24 +189,24 @@ fn Estimate.cut(edit self, reading: Reading) {
 // Starts a probe if one is due, or goes on with the one that's running.
 fn Estimate.advance_probe(
   edit self,
-  kind: Kind,
-  latency: Duration,
-  load: Load,
+  success: Success<Kind>,
   find_long: fn(Sample<Kind>) -> LongRequests,
 ) {
   if edit @probe is some(probe) {
-    if probe.add(kind, latency, load.in_flight) { @conclude_probe(load.in_flight, find_long) }
+    if probe.add(success.kind, success.latency, success.in_flight) {
+      @conclude_probe(success.in_flight, find_long)
+    }
   } else if @limit > @min_limit {
     // If no success were busy, the limit could never come back from a probe.
-    is_full = @limit == @max_limit and load.was_full and @is_busy(load)
-    if @watch.observe(kind, latency, is_full, @max_limit) is some(before) {
-      @start_probe(before, load.in_flight, find_long(before))
+    is_full = @limit == @max_limit and success.was_full and @is_busy(success)
+    if @watch.observe(success.kind, success.latency, is_full, @max_limit) is some(before) {
+      @start_probe(before, success.in_flight, find_long(before))
     }
   }
 }
 
 fn Estimate.start_probe(edit self, take before: Sample<Kind>, in_flight: Size, long: LongRequests) {
-  lowered = max(long.lower(@limit), @min_limit)
+  lowered = max(long.limit_to_try(@limit), @min_limit)
   if lowered == @limit { return }
 
   @return_to = @limit
@@ -235,10 +219,10 @@ fn Estimate.start_probe(edit self, take before: Sample<Kind>, in_flight: Size, l
 
 // Requests that began just before a probe can turn out to be long. So that they can't shut a class
 // out of its share, it gets its last permit back, and the limit comes down again as others end.
-fn Estimate.keep_share_going(edit self, load: Load) {
+fn Estimate.keep_share_going(edit self, success: Success<Kind>) {
   lowered = @probe?.new_limit else return
-  if load.is_last_of_share {
-    @limit = max(@limit, min(load.in_flight, @return_to))
+  if success.is_last_of_share {
+    @limit = max(@limit, min(success.in_flight, @return_to))
   } else if @limit > max(lowered, @min_limit) {
     @limit -= 1
   }

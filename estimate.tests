@@ -1,27 +1,46 @@
 const start = MonotonicTime.distant_past()
 
-fn reading(slowdown: F64, load: F64 = 10.0, unevenness: F64 = 0.0) -> Reading {
-  Reading { slowdown, error: 0.0, load, unevenness }
+const no_long_requests = LongRequests { count: 0, later_grants: 0.0 }
+
+fn reading(slowdown: F64, in_flight: F64 = 10.0, unevenness: F64 = 0.0) -> Reading {
+  Reading {
+    slowdown,
+    error: 0.0,
+    mean_in_flight: in_flight,
+    unevenness,
+    size: 0.0,
+    is_rough: false,
+  }
 }
 
-fn none_long(_recent: Sample<Int>) -> LongRequests { LongRequests {} }
+fn success_among(in_flight: Size, latency: Duration = 10ms) -> Success<Int> {
+  Success {
+    kind: 0,
+    latency,
+    now: start,
+    in_flight,
+    peers: in_flight - 1,
+    was_full: false,
+    is_last_of_share: false,
+  }
+}
 
 fn starting_at(limit: Int) -> Estimate<Int> { Estimate.new(1, 1000, limit) }
 
 test "a cut is futile only if the load fell, and latency neither followed it nor climbed" {
-  before = reading(4.0, load: 100.0)
-  expect was_futile(before, reading(each(2.1, 4.0, 4.9), load: 25.0))
-  expect was_futile(before, reading(4.0, load: 80.0))
-  expect not was_futile(before, reading(4.0, load: 81.0))
-  expect not was_futile(before, reading(1.9, load: 25.0))
-  expect not was_futile(before, reading(5.1, load: 25.0))
+  before = reading(4.0, in_flight: 100.0)
+  expect was_futile(before, reading(each(2.1, 4.0, 4.9), in_flight: 25.0))
+  expect was_futile(before, reading(4.0, in_flight: 80.0))
+  expect not was_futile(before, reading(4.0, in_flight: 81.0))
+  expect not was_futile(before, reading(1.9, in_flight: 25.0))
+  expect not was_futile(before, reading(5.1, in_flight: 25.0))
 }
 
 test "each climb is cut twice before it's accepted" {
   var estimate = starting_at(1000)
   for limits in [[400, 160, 160], [64, 26, 26]] {
     for limit in limits {
-      estimate.judge(reading(4.0, load: F64(estimate.limit)), start)
+      estimate.judge(reading(4.0, in_flight: F64(estimate.limit)), start)
       expect estimate.limit == limit
     }
   }
@@ -39,7 +58,7 @@ test "a rise that's waiting for a busy moment is lost to a failure or a climb" {
     :climb => estimate.judge(reading(4.0), start)
   }
 
-  estimate.note_success(0, 10ms, start, Load { in_flight: 100, peers: 99 }, none_long)
+  estimate.note_success(success_among(100), _ => no_long_requests)
   expect estimate.limit == limit
 }
 
@@ -57,18 +76,18 @@ type InFlight = Int where 1 <= it <= 100
 
 test "once latency has been even for a while, a climb is cut at once, however uneven it was" (
   unevenness: Unevenness,
-  load: InFlight,
+  in_flight: InFlight,
 ) {
   var estimate = starting_at(1000)
   estimate.judge(reading(1.0, unevenness: F64(unevenness)), start)
 
   // This allows for a baseline and a few rounds of the old length.
   for _ in 0..50_000 + 500 * unevenness {
-    estimate.note_success(0, 10ms, start, Load { in_flight: load, peers: load - 1 }, none_long)
+    estimate.note_success(success_among(in_flight, 10ms), _ => no_long_requests)
   }
 
   for _ in 0..200 {
-    estimate.note_success(0, 20ms, start, Load { in_flight: load, peers: load - 1 }, none_long)
+    estimate.note_success(success_among(in_flight, 20ms), _ => no_long_requests)
   }
 
   expect estimate.limit < 1000
@@ -77,11 +96,11 @@ test "once latency has been even for a while, a climb is cut at once, however un
 test "a permit that a probe gives back is withheld again, and never undoes a failure's cut" {
   (failures, raised, lowest) = each((0, 71, 50), (4, 64, 50))
   var estimate = starting_at(100)
-  estimate.start_probe(Sample.new(), 100, LongRequests {})
+  estimate.start_probe(Sample.new(), 100, no_long_requests)
   for _ in 0..failures { estimate.back_off() }
-  estimate.keep_share_going(Load { in_flight: 71, peers: 0, is_last_of_share: true })
+  estimate.keep_share_going(Success { ..success_among(71), peers: 0, is_last_of_share: true })
   expect estimate.limit == raised
 
-  for _ in 0..100 { estimate.keep_share_going(Load { in_flight: 70, peers: 69 }) }
+  for _ in 0..100 { estimate.keep_share_going(success_among(70)) }
   expect estimate.limit == lowest
 }

@@ -45,35 +45,35 @@ pub type Baseline {
   average: F64 = 0.0,
   usual: F64 = F64.infinity(),  // During the warm-up, this is the highest that it may come out.
   is_warm: Bool = false,
-  peak_load: Size = 0,
+  peak_peers: Size = 0,
   settles_at: MonotonicTime = MonotonicTime.distant_past(),  // The warm-up waits until then.
   streak: Streak = Streak {},
 }
 
 // The latest requests in a row that were far quicker than a baseline.
-type Streak { size: F64 = 0.0, peak_load: Size = 0 }
+type Streak { size: F64 = 0.0, peak_peers: Size = 0 }
 
 pub fn Baseline.new() -> Baseline { Baseline {} }
 
-// Learns from a latency and returns its slowdown, or none during the warm-up. `load` is how many
-// requests of its kind are in flight.
+// Learns from a latency and returns its slowdown, or none during the warm-up. `peers` is how many
+// other requests of its kind are in flight.
 pub fn Baseline.observe(
   edit self,
   latency: Duration,
   now: MonotonicTime,
-  unevenness: F64 = 0.0,
-  load: Size = 0,
+  unevenness: F64,
+  peers: Size,
 ) -> F64? {
   if now < @settles_at { return none }
   micros = to_micros(latency)
-  if @has_fallen_with_load(micros, unevenness, load) {
-    @lower(now)
+  if @has_fallen_with_load(micros, unevenness, peers) {
+    @remeasure_after_fall(now)
     return none
   }
 
   // A batch finishes from quickest to slowest, so a fair mean has to span several whole ones.
-  @peak_load = max(@peak_load, load)
-  stretch = max(baseline_stretch * max(unevenness, F64(@peak_load) / warm_up_size), 1.0)
+  @peak_peers = max(@peak_peers, peers)
+  stretch = max(baseline_stretch * max(unevenness, F64(@peak_peers) / warm_up_size), 1.0)
   @samples = min(@samples + 1.0, memory_size * stretch)
   @average += (micros - @average) / @samples
 
@@ -87,15 +87,15 @@ pub fn Baseline.observe(
 
 // A warm-up or a round that began under a heavy load takes far longer under a light one, and would
 // show a fall too late. So a streak shows it instead.
-fn Baseline.has_fallen_with_load(edit self, micros: F64, unevenness: F64, load: Size) -> Bool {
+fn Baseline.has_fallen_with_load(edit self, micros: F64, unevenness: F64, peers: Size) -> Bool {
   if micros * tolerated_slowdown >= min(@average, @usual) {
     @streak = Streak {}
     return false
   }
 
-  @streak = Streak { size: @streak.size + 1.0, peak_load: max(@streak.peak_load, load) }
-  round_size = max(min_round_size, @streak.peak_load)
-  @peak_load > 2 * round_size
+  @streak = Streak { size: @streak.size + 1.0, peak_peers: max(@streak.peak_peers, peers) }
+  round_size = max(min_round_size, @streak.peak_peers)
+  @peak_peers > 2 * round_size
     and @streak.size >= streak_rounds * F64(round_size) * (1.0 + unevenness)
 }
 
@@ -105,25 +105,24 @@ pub fn Baseline.refine(edit self) { self = Baseline { usual: @usual * tolerated_
 
 // Repeats the warm-up for a baseline that's far too high, once the slow requests that are still
 // running have had time to finish.
-pub fn Baseline.lower(edit self, now: MonotonicTime) {
+pub fn Baseline.remeasure_after_fall(edit self, now: MonotonicTime) {
   wait = 1us * (settling_time * @average).to_int_clamped(0, Int.max_value())
   self = Baseline { usual: @usual, settles_at: now + wait }
 }
 
-// What a round of `size` requests showed. `error` is the standard error of the mean `slowdown`, and
-// `load` is the mean number of requests in flight. A round that was too short for the unevenness
-// `is_rough`, since it may have held no slow request.
+// What a round of `size` requests showed. `error` is the standard error of the mean `slowdown`. A
+// round that was too short for the unevenness `is_rough`, since it may have held no slow request.
 pub data Reading {
   slowdown: F64,
   error: F64,
-  load: F64,
+  mean_in_flight: F64,
   unevenness: F64,
-  size: F64 = 0.0,
-  is_rough: Bool = false,
+  size: F64,
+  is_rough: Bool,
 }
 
 // Whether latency is no higher than the baseline allows.
-pub fn Reading.agrees(self) -> Bool { @excess() <= 0.0 }
+pub fn Reading.agrees(self) -> Bool { @beyond_tolerance() <= 0.0 }
 
 // Whether latency is below the baseline by more than it may be above it.
 pub fn Reading.has_fallen(self) -> Bool {
@@ -131,7 +130,7 @@ pub fn Reading.has_fallen(self) -> Bool {
 }
 
 // Taking off the error keeps noise, or one straggler, from passing for a climb.
-fn Reading.excess(self) -> F64 { @slowdown - @error - tolerated_slowdown }
+fn Reading.beyond_tolerance(self) -> F64 { @slowdown - @error - tolerated_slowdown }
 
 // The successes since the last reading. A round has as many as were in flight at once, so that it
 // lasts about as long as one request. If latency is uneven, it lasts as long as a slow one.
@@ -139,9 +138,9 @@ pub type Round {
   is_brief: Bool = false,
   slowdowns: Tally = Tally.new(),
   worst_slowdown: F64 = 0.0,
-  peak_load: Size = 0,
+  peak_in_flight: Size = 0,
   deepest_fall: Int = 0,  // The most that the load has been below its peak so far.
-  load_sum: F64 = 0.0,
+  in_flight_sum: F64 = 0.0,
 }
 
 pub fn Round.new() -> Round { Round {} }
@@ -150,15 +149,17 @@ pub fn Round.new() -> Round { Round {} }
 pub fn Round.brief() -> Round { Round { is_brief: true } }
 
 // Allows for the slow requests that are left from a higher load before the round began.
-pub fn Round.allow_for_fall_from(edit self, load: Size) { @peak_load = max(@peak_load, load) }
+pub fn Round.allow_for_fall_from(edit self, in_flight: Size) {
+  @peak_in_flight = max(@peak_in_flight, in_flight)
+}
 
 // Adds a success. If that completes the round, this returns its reading and starts another.
-pub fn Round.add(edit self, slowdown: F64, in_flight: Size, unevenness: F64 = 0.0) -> Reading? {
+pub fn Round.add(edit self, slowdown: F64, in_flight: Size, unevenness: F64) -> Reading? {
   @slowdowns.add(slowdown)
   @worst_slowdown = max(@worst_slowdown, slowdown)
-  @peak_load = max(@peak_load, in_flight)
-  @deepest_fall = max(@deepest_fall, @peak_load - in_flight)
-  @load_sum += F64(in_flight)
+  @peak_in_flight = max(@peak_in_flight, in_flight)
+  @deepest_fall = max(@deepest_fall, @peak_in_flight - in_flight)
+  @in_flight_sum += F64(in_flight)
   if @slowdowns.count < @least_size() { return none }
 
   reading = @reading(unevenness)
@@ -167,7 +168,7 @@ pub fn Round.add(edit self, slowdown: F64, in_flight: Size, unevenness: F64 = 0.
   reading
 }
 
-fn Round.least_size(self) -> F64 { F64(max(min_round_size, @peak_load)) }
+fn Round.least_size(self) -> F64 { F64(max(min_round_size, @peak_in_flight)) }
 
 // Whether the round has seen enough to rule out luck. With even latency and a steady load, it
 // always has.
@@ -179,7 +180,7 @@ fn Round.is_conclusive(self, reading: Reading, unevenness: F64) -> Bool {
   // measure of what each one adds.
   twice_fall = 2.0 * F64(@deepest_fall)
   reading.size >= twice_fall
-    and reading.size * reading.excess() > (climb_evidence + twice_fall) * unevenness
+    and reading.size * reading.beyond_tolerance() > (climb_evidence + twice_fall) * unevenness
 }
 
 fn Round.reading(self, expected_unevenness: F64) -> Reading {
@@ -191,5 +192,5 @@ fn Round.reading(self, expected_unevenness: F64) -> Reading {
   unevenness = for_rounds(max(of_rest, min(@slowdowns.unevenness(), expected_unevenness)))
   error = (@slowdowns.variance() / (size - 1.0)).sqrt()
   is_rough = size < @least_size() * (1.0 + expected_unevenness)
-  Reading { slowdown, error, load: @load_sum / size, unevenness, size, is_rough }
+  Reading { slowdown, error, mean_in_flight: @in_flight_sum / size, unevenness, size, is_rough }
 }

@@ -35,12 +35,12 @@ const largest_patient_limit = 1000
 // The requests in flight that can't be expected to end as soon as the rest. Halving the whole limit
 // could leave it below what they hold, and nothing would be admitted until they ended.
 pub data LongRequests {
-  count: Size = 0,
-  total_age: F64 = 0.0,  // An age is how many permits have been granted since.
+  count: Size,
+  later_grants: F64,  // How many permits have been granted since each began, added up.
 }
 
 // The limit that a probe tries next. It withholds half of the permits that aren't held for long.
-pub fn LongRequests.lower(self, limit: Int) -> Int {
+pub fn LongRequests.limit_to_try(self, limit: Int) -> Int {
   require limit >= 1
   claim 1 <= result <= limit
 
@@ -132,31 +132,38 @@ fn Watch.wait(self, max_limit: Int) -> F64 {
 pub type Probe<Kind: Key + Copy + Owned> {
   pub readonly before: Sample<Kind>,
   pub readonly after: Sample<Kind> = Sample.new(),
-  pub readonly old_load: Size,
+  pub readonly old_in_flight: Size,
   pub readonly new_limit: Int,
   pub readonly long: LongRequests,
-  pub readonly extra_size: F64 = 0.0,
+  pub readonly extra_size: F64 = 0.0,  // The successes added to `size`, to outlast long requests.
   limit_ratio: F64,
   size: F64,  // This is fixed at the start, so that a straggler can't prolong the probe.
-  last_load: Size = 0,
+  last_in_flight: Size = 0,
 }
 
 pub fn Probe.new(
   take before: Sample<Kind>,
-  old_load: Size,
+  old_in_flight: Size,
   old_limit: Int,
   new_limit: Int,
-  long: LongRequests = LongRequests {},
+  long: LongRequests,
 ) -> Probe<Kind> {
   size = probe_size(new_limit, before.unevenness())
-  Probe { before, old_load, new_limit, long, limit_ratio: F64(new_limit) / F64(old_limit), size }
+  Probe {
+    before,
+    old_in_flight,
+    new_limit,
+    long,
+    limit_ratio: F64(new_limit) / F64(old_limit),
+    size,
+  }
 }
 
 // Adds a success, and returns whether that's enough. It never is while the load is falling, since
 // the requests that are left to finish are the slow ones.
 pub fn Probe.add(edit self, kind: Kind, latency: Duration, in_flight: Size) -> Bool {
-  is_falling = in_flight < @last_load
-  @last_load = in_flight
+  is_falling = in_flight < @last_in_flight
+  @last_in_flight = in_flight
   @after.add(kind, latency)
   if @after.size() < @size + @extra_size or is_falling { return false }
   if not @is_waiting_for_long() { return true }
@@ -167,7 +174,7 @@ pub fn Probe.add(edit self, kind: Kind, latency: Duration, in_flight: Size) -> B
 // If latency has fallen only a little, the long requests may be what overloads the service. Another
 // halving would then just starve the rest, until some of the long ones have ended.
 fn Probe.is_waiting_for_long(self) -> Bool {
-  @after.size() * F64(@long.count) < @long.total_age
+  @after.size() * F64(@long.count) < @long.later_grants
     and @has_helped()
     and not @has_fallen_as_for(whole_halving)
 }

@@ -1,7 +1,8 @@
 fn halving_from(limit: Size, latency: Duration) -> Probe<Int> {
   var before = Sample<Int>.new()
   for _ in 0..1000 { before.add(0, latency) }
-  Probe.new(before, old_load: limit, old_limit: limit, new_limit: limit / 2)
+  long = LongRequests { count: 0, later_grants: 0.0 }
+  Probe.new(before, old_in_flight: limit, old_limit: limit, new_limit: limit / 2, long: long)
 }
 
 test "a halving has helped if it takes a quarter off latency, but not a sixth" {
@@ -23,15 +24,15 @@ test "the quick start of a batch doesn't pass for a fall" {
 
 test "a probe withholds half of the permits that aren't held for long" {
   (count, limit) = each((0, 50), (70, 85), (98, 99), (99, 100), (150, 100))
-  expect LongRequests { count }.lower(100) == limit
+  expect LongRequests { count, later_grants: 0.0 }.limit_to_try(100) == limit
 }
 
 test "a probe waits for the long requests only if latency has fallen a little" {
   (latency, size) = each((60ms, 150.0), (51ms, 1200.0), (30ms, 150.0))
   var before = Sample<Int>.new()
   for _ in 0..1000 { before.add(0, 60ms) }
-  long = LongRequests { count: 70, total_age: 70.0 * 1000.0 }
-  var probe = Probe.new(before, old_load: 100, old_limit: 100, new_limit: 85, long: long)
+  long = LongRequests { count: 70, later_grants: 70.0 * 1000.0 }
+  var probe = Probe.new(before, old_in_flight: 100, old_limit: 100, new_limit: 85, long: long)
   while not probe.add(0, latency, in_flight: 85) {}
   expect probe.after.size() == size
 }

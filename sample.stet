@@ -28,11 +28,11 @@ pub fn Sample.add(edit self, kind: Kind, latency: Duration) {
 
 pub fn Sample.size(self) -> F64 { @whole.count }
 
-// Whether a request that's still running is long, by its own age or by what its kind takes. Of a
-// kind that hasn't been seen to end, it has to be assumed.
-pub fn Sample.is_long(self, kind: Kind, age: Duration) -> Bool {
+// Whether a request that's still running is long, by its time so far or by what its kind takes.
+// Of a kind that hasn't been seen to end, it has to be assumed.
+pub fn Sample.is_long(self, kind: Kind, elapsed: Duration) -> Bool {
   tally = @kinds.get(kind) else return true
-  max(to_micros(age), tally.mean()) > long_factor * @whole.mean()
+  max(to_micros(elapsed), tally.mean()) > long_factor * @whole.mean()
 }
 
 // How much requests differ from others of their own kind.
