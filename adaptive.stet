@@ -12,6 +12,7 @@ part allowances
 
 import ./cohort { Cohort }
 import ./estimate { Estimate }
+import ./limit { Limit }
 import ./pace { Pace }
 import ./probe { LongRequests }
 import ./sample { Sample }
@@ -184,7 +185,7 @@ pub fn Limiter.new(bounds: Bounds, shares: [Share<Class>] = []) -> Limiter<Class
   }
 
   paced_count = lanes.count((_, lane) => lane.pace is not none)
-  Limiter { estimate: Estimate.new(bounds.min, bounds.max, initial), lanes, paced_count }
+  Limiter { estimate: Estimate.new(Limit.new(bounds.min, bounds.max, initial)), lanes, paced_count }
 }
 
 // Grants a permit for one request, or fails at once. Release every permit that you're granted.
@@ -417,7 +418,7 @@ pub fn Limiter.release(
 
   in_flight = @in_flight()
   class = @holders.swap_remove(permit) else return false
-  if in_flight >= @estimate.limit { @was_full = true }
+  if in_flight >= @estimate.limit.value { @was_full = true }
   if edit @lanes.get(class) is some(lane) {
     lane.held -= 1
     lane.cohort.note_release(permit.number, @next_number, @holders.size, lane.held)
@@ -476,9 +477,9 @@ fn Limiter.learn_from_success(
   )
   if @paced_count == 0 { return }
 
-  if @estimate.limit != limit {
+  if @estimate.limit.value != limit {
     allowance = @lanes.get(class)?.pace?.allowance
-    adjust_allowances(edit @lanes, @estimate.limit, @paced_count, is_cut)
+    adjust_allowances(edit @lanes, @estimate.limit.value, @paced_count, is_cut)
     if is_cut and @allowance_for(class) != allowance { return }
   }
 
@@ -538,17 +539,17 @@ fn Limiter.learn_from_failure(edit self, class: Class, permit: Permit) {
   limit = @limit()
   @estimate.back_off()
   @first_since_backoff = @next_number
-  if @paced_count > 0 and @estimate.limit < limit {
-    adjust_allowances(edit @lanes, @estimate.limit, @paced_count, is_cut: true)
+  if @paced_count > 0 and @estimate.limit.value < limit {
+    adjust_allowances(edit @lanes, @estimate.limit.value, @paced_count, is_cut: true)
   }
 }
 
 // How many permits may be in flight at once. Just after a cut, more than this may still be.
-pub fn Limiter.limit(self) -> Int { @estimate.limit }
+pub fn Limiter.limit(self) -> Int { @estimate.limit.value }
 
-pub fn Limiter.min_limit(self) -> Int { @estimate.min_limit }
+pub fn Limiter.min_limit(self) -> Int { @estimate.limit.min }
 
-pub fn Limiter.max_limit(self) -> Int { @estimate.max_limit }
+pub fn Limiter.max_limit(self) -> Int { @estimate.limit.max }
 
 // How many permits have been granted and not yet released.
 pub fn Limiter.in_flight(self) -> Int { @holders.size }

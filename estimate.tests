@@ -1,17 +1,9 @@
+import ./judge { reading }
+import ./latency { Reading }
+
 const start = MonotonicTime.distant_past()
 
 const no_long_requests = LongRequests { count: 0, later_grants: 0.0 }
-
-fn reading(slowdown: F64, in_flight: F64 = 10.0, unevenness: F64 = 0.0) -> Reading {
-  Reading {
-    slowdown,
-    error: 0.0,
-    mean_in_flight: in_flight,
-    unevenness,
-    size: 0.0,
-    is_rough: false,
-  }
-}
 
 fn success_among(in_flight: Size, latency: Duration = 10ms) -> Success<Int> {
   Success {
@@ -25,50 +17,24 @@ fn success_among(in_flight: Size, latency: Duration = 10ms) -> Success<Int> {
   }
 }
 
-fn starting_at(limit: Int) -> Estimate<Int> { Estimate.new(1, 1000, limit) }
+fn starting_at(limit: Int) -> Estimate<Int> { Estimate.new(Limit.new(1, 1000, limit)) }
 
-test "a cut is futile only if the load fell, and latency neither followed it nor climbed" {
-  before = reading(4.0, in_flight: 100.0)
-  expect was_futile(before, reading(each(2.1, 4.0, 4.9), in_flight: 25.0))
-  expect was_futile(before, reading(4.0, in_flight: 80.0))
-  expect not was_futile(before, reading(4.0, in_flight: 81.0))
-  expect not was_futile(before, reading(1.9, in_flight: 25.0))
-  expect not was_futile(before, reading(5.1, in_flight: 25.0))
-}
-
-test "each climb is cut twice before it's accepted" {
-  var estimate = starting_at(1000)
-  for limits in [[400, 160, 160], [64, 26, 26]] {
-    for limit in limits {
-      estimate.judge(reading(4.0, in_flight: F64(estimate.limit)), start)
-      expect estimate.limit == limit
-    }
-  }
-}
+fn Estimate.follow(edit self, reading: Reading) { @judge.follow(reading, start, edit @limit) }
 
 type Setback = nothing | failure | climb
 
 test "a rise that's waiting for a busy moment is lost to a failure or a climb" {
   (setback, limit) = each((Setback.nothing, 110), (Setback.failure, 100), (Setback.climb, 40))
   var estimate = starting_at(100)
-  estimate.judge(reading(1.0), start)
+  estimate.follow(reading(1.0))
   match setback {
     :nothing => {}
     :failure => estimate.note_failure()
-    :climb => estimate.judge(reading(4.0), start)
+    :climb => estimate.follow(reading(4.0))
   }
 
   estimate.note_success(success_among(100), _ => no_long_requests)
-  expect estimate.limit == limit
-}
-
-test "unevenness outlasts a few even rounds, and is forgotten after many" {
-  var estimate = starting_at(100)
-  estimate.judge(reading(1.0, unevenness: 10.0), start)
-  for _ in 0..5 { estimate.judge(reading(1.0), start) }
-  expect estimate.unevenness > 7.0
-  for _ in 0..60 { estimate.judge(reading(1.0), start) }
-  expect estimate.unevenness == 0.0
+  expect estimate.limit.value == limit
 }
 
 type Unevenness = Int where 0 <= it <= 1000
@@ -79,7 +45,7 @@ test "once latency has been even for a while, a climb is cut at once, however un
   in_flight: InFlight,
 ) {
   var estimate = starting_at(1000)
-  estimate.judge(reading(1.0, unevenness: F64(unevenness)), start)
+  estimate.follow(reading(1.0, unevenness: F64(unevenness)))
 
   // This allows for a baseline and a few rounds of the old length.
   for _ in 0..50_000 + 500 * unevenness {
@@ -90,7 +56,7 @@ test "once latency has been even for a while, a climb is cut at once, however un
     estimate.note_success(success_among(in_flight, 20ms), _ => no_long_requests)
   }
 
-  expect estimate.limit < 1000
+  expect estimate.limit.value < 1000
 }
 
 test "a permit that a probe gives back is withheld again, and never undoes a failure's cut" {
@@ -99,8 +65,8 @@ test "a permit that a probe gives back is withheld again, and never undoes a fai
   estimate.start_probe(Sample.new(), 100, no_long_requests)
   for _ in 0..failures { estimate.back_off() }
   estimate.keep_share_going(Success { ..success_among(71), peers: 0, is_last_of_share: true })
-  expect estimate.limit == raised
+  expect estimate.limit.value == raised
 
   for _ in 0..100 { estimate.keep_share_going(success_among(70)) }
-  expect estimate.limit == lowest
+  expect estimate.limit.value == lowest
 }

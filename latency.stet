@@ -121,12 +121,13 @@ pub data Reading {
   is_rough: Bool,
 }
 
-// Whether latency is no higher than the baseline allows.
-pub fn Reading.agrees(self) -> Bool { @beyond_tolerance() <= 0.0 }
+// Where latency is, compared with the baseline.
+pub type Trend = fallen | steady | climbed
 
-// Whether latency is below the baseline by more than it may be above it.
-pub fn Reading.has_fallen(self) -> Bool {
-  not @is_rough and (@slowdown + @error) * tolerated_slowdown < 1.0
+// Latency has fallen if it's below the baseline by more than it may be above it.
+pub fn Reading.trend(self) -> Trend {
+  if @beyond_tolerance() > 0.0 { return :climbed }
+  if not @is_rough and (@slowdown + @error) * tolerated_slowdown < 1.0 { :fallen } else { :steady }
 }
 
 // Taking off the error keeps noise, or one straggler, from passing for a climb.
@@ -173,7 +174,7 @@ fn Round.least_size(self) -> F64 { F64(max(min_round_size, @peak_in_flight)) }
 // Whether the round has seen enough to rule out luck. With even latency and a steady load, it
 // always has.
 fn Round.is_conclusive(self, reading: Reading, unevenness: F64) -> Bool {
-  if reading.agrees() { return @is_brief or not reading.is_rough }
+  if reading.trend() is not :climbed { return @is_brief or not reading.is_rough }
 
   // When the load falls, the requests that are left to finish are the slow ones, so they can be at
   // most half of the round. They're allowed for twice over, since the unevenness is only a rough
