@@ -21,6 +21,10 @@ fn starting_at(limit: Int) -> Estimate<Int> { Estimate.new(Limit.new(1, 1000, li
 
 fn Estimate.follow(edit self, reading: Reading) { @judge.follow(reading, start, edit @limit) }
 
+fn Estimate.succeed(edit self, success: Success<Kind>) {
+  @note_success(success, _ => no_long_requests)
+}
+
 type Setback = nothing | failure | climb
 
 test "a rise that's waiting for a busy moment is lost to a failure or a climb" {
@@ -33,7 +37,7 @@ test "a rise that's waiting for a busy moment is lost to a failure or a climb" {
     :climb => estimate.follow(reading(4.0))
   }
 
-  estimate.note_success(success_among(100), _ => no_long_requests)
+  estimate.succeed(success_among(100))
   expect estimate.limit.value == limit
 }
 
@@ -48,13 +52,9 @@ test "once latency has been even for a while, a climb is cut at once, however un
   estimate.follow(reading(1.0, unevenness: F64(unevenness)))
 
   // This allows for a baseline and a few rounds of the old length.
-  for _ in 0..50_000 + 500 * unevenness {
-    estimate.note_success(success_among(in_flight, 10ms), _ => no_long_requests)
-  }
+  for _ in 0..50_000 + 500 * unevenness { estimate.succeed(success_among(in_flight, 10ms)) }
 
-  for _ in 0..200 {
-    estimate.note_success(success_among(in_flight, 20ms), _ => no_long_requests)
-  }
+  for _ in 0..200 { estimate.succeed(success_among(in_flight, 20ms)) }
 
   expect estimate.limit.value < 1000
 }
@@ -62,11 +62,18 @@ test "once latency has been even for a while, a climb is cut at once, however un
 test "a permit that a probe gives back is withheld again, and never undoes a failure's cut" {
   (failures, raised, lowest) = each((0, 71, 50), (4, 64, 50))
   var estimate = starting_at(100)
-  estimate.start_probe(Sample.new(), 100, no_long_requests)
+  estimate.prober.halve(
+    Sample.new(),
+    no_long_requests,
+    100,
+    edit estimate.limit,
+    edit estimate.judge,
+  )
   for _ in 0..failures { estimate.back_off() }
-  estimate.keep_share_going(Success { ..success_among(71), peers: 0, is_last_of_share: true })
+  estimate.succeed(Success { ..success_among(71), peers: 0, is_last_of_share: true })
   expect estimate.limit.value == raised
 
-  for _ in 0..100 { estimate.keep_share_going(success_among(70)) }
+  for _ in 0..100 { estimate.succeed(success_among(70)) }
+
   expect estimate.limit.value == lowest
 }

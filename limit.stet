@@ -34,3 +34,11 @@ pub fn Limit.lower_to(edit self, target: Int) { @value = min(@value, max(target,
 
 // What a failure leaves of a limit.
 pub fn backed_off(limit: Int) -> Int { limit - limit.ceil_div(backoff_divisor) }
+
+// Half of a limit, rounded up.
+pub fn halved(limit: Int) -> Int {
+  require limit >= 1
+  claim 1 <= result <= limit
+
+  limit - limit / 2
+}
