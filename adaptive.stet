@@ -74,7 +74,7 @@ type Lane { percent: Percent, held: Size = 0, pace: Pace? = none, cohort: Cohort
 // Keep one in a variable, or make a port from it for tasks or cores to share. Class is your own
 // type.
 pub port type Limiter<Class: Key + Copy + Owned> {
-  estimate: Estimate<Class?>,  // The classes that have no share count as one kind, none.
+  estimate: Estimate<Class?>,  // It knows each request by its `kind_of`.
   lanes: Map<Class, Lane>,
   paced_count: Size,                    // How many of the lanes are paced.
   holders: Map<Permit, Class> = Map(),  // The permits that are in flight.
@@ -416,16 +416,20 @@ pub fn Limiter.release(
     }
   }
 
-  in_flight = @in_flight()
+  is_full = @in_flight() >= @limit()
   class = @holders.swap_remove(permit) else return false
-  if in_flight >= @estimate.limit.value { @was_full = true }
+  if is_full { @was_full = true }
   if edit @lanes.get(class) is some(lane) {
     lane.held -= 1
     lane.cohort.note_release(permit.number, @next_number, @holders.size, lane.held)
   }
 
   match outcome {
-    :succeeded => @learn_from_success(class, now - permit.granted_at, now, in_flight)
+    // If the caller's times are out of order, the real latency is unknown.
+    :succeeded => if now >= permit.granted_at {
+      @learn_from_success(class, @success_of(class, permit, now))
+      @was_full = false
+    }
     :failed => @learn_from_failure(class, permit)
     :ignored => {}
   }
@@ -433,15 +437,31 @@ pub fn Limiter.release(
   true
 }
 
-fn Limiter.learn_from_success(
-  edit self,
-  class: Class,
-  latency: Duration,
-  now: MonotonicTime,
-  in_flight: Size,
-) {
+// Describes a request that has succeeded, once its permit has been freed.
+fn Limiter.success_of(self, class: Class, permit: Permit, now: MonotonicTime) -> Success<Class?> {
+  lane = @lanes.get(class)
+  Success {
+    kind: kind_of(class, lane),
+    latency: now - permit.granted_at,
+    now,
+    in_flight: @holders.size + 1,
+    peers: lane?.peers() else @in_flight(),
+    was_full: @was_full,
+    is_last_of_share: lane is some(own) and own.held == 0 and own.reserved(@limit()) > 0,
+  }
+}
+
+// A listed class has a lane, and is a kind of its own. The unlisted ones are one kind, none.
+fn kind_of<Class: Key + Copy + Owned>(class: Class, lane: read Lane?) -> Class? {
+  if lane is none { none } else { class }
+}
+
+// How many of the class's requests run together, counting those that are moved to it late.
+fn Lane.peers(self) -> Size { @cohort.peers(@held) }
+
+fn Limiter.learn_from_success(edit self, class: Class, success: Success<Class?>) {
   claim @min_limit() == old @min_limit() and @max_limit() == old @max_limit()
-  claim if @limit() > old @limit() { 2 * in_flight >= old @limit() }
+  claim if @limit() > old @limit() { 2 * success.in_flight >= old @limit() }
   claim if @limit() == old @limit() { @owed() == old @owed() }
   claim every each: Class { @lanes.has(each) == (old @lanes).has(each) }
   claim every each, lane in @lanes {
@@ -454,46 +474,41 @@ fn Limiter.learn_from_success(
     )
   }
 
-  // The caller's times are out of order, so the real latency is unknown.
-  if latency < 0s { return }
-  peers = @lanes.get(class)?.peers()
-  kind: Class? = if peers is none { none } else { class }
-  limit = @limit()
-  success = Success {
-    kind,
-    latency,
-    now,
-    in_flight,
-    peers: peers else @in_flight(),
-    was_full: replace(edit @was_full, false),
-    is_last_of_share: @lanes.get(class) is some(lane)
-      and lane.held == 0
-      and lane.reserved(limit) > 0,
+  allowance: Int? = if @paced_count > 0 { @allowance_for(class) } else { none }
+  is_cut = @move_limit(success)
+  if allowance is none { return }
+
+  // A success that lowered its own allowance ran under the old one, so it's no evidence for the
+  // new.
+  if is_cut and @allowance_for(class) != allowance { return }
+  @count_success(class)
+}
+
+// Moves the limit for a success, and the allowances with it. This returns whether latency cut it.
+fn Limiter.move_limit(edit self, success: Success<Class?>) -> Bool {
+  claim @min_limit() == old @min_limit() and @max_limit() == old @max_limit()
+  claim if @limit() > old @limit() { 2 * success.in_flight >= old @limit() }
+  claim if result { @limit() < old @limit() }
+  claim if @limit() == old @limit() { @owed() == old @owed() }
+  claim every each: Class { @lanes.has(each) == (old @lanes).has(each) }
+  claim every each, lane in @lanes {
+    lane.is_adjusted((old @lanes)[each], @room_for(each), @limit(), is_cut: result)
   }
 
+  before = @limit()
   is_cut = @estimate.note_success(
     success,
-    recent => find_long(@holders, @lanes, @next_number, recent, now),
+    recent => find_long(@holders, @lanes, @next_number, recent, success.now),
   )
-  if @paced_count == 0 { return }
 
-  if @estimate.limit.value != limit {
-    allowance = @lanes.get(class)?.pace?.allowance
-    adjust_allowances(edit @lanes, @estimate.limit.value, @paced_count, is_cut)
-    if is_cut and @allowance_for(class) != allowance { return }
+  // Until the allowances cover the new reservations, the Limiter's claims don't hold, and none of
+  // its methods may be called. So this reads the field, and the helpers are given only fields.
+  after = @estimate.limit.value
+  if @paced_count > 0 and after != before {
+    adjust_allowances(edit @lanes, after, @paced_count, is_cut)
   }
 
-  prove every each, lane in @lanes {
-    lane.follows_success(
-      (old @lanes)[each],
-      @room_for(each),
-      @limit(),
-      has_fallen: is_cut,
-      is_own: false,
-    )
-  }
-
-  @count_success(class)
+  is_cut
 }
 
 // This takes a step for each permit in flight, which the many successes before a probe pay for.
@@ -506,8 +521,7 @@ fn find_long<Class: Key + Copy + Owned>(
 ) -> LongRequests {
   var count: Size = 0, later_grants = 0.0
   for permit, class in holders {
-    kind: Class? = if lanes.has(class) { class } else { none }
-    if recent.is_long(kind, now - permit.granted_at) {
+    if recent.is_long(kind_of(class, lanes.get(class)), now - permit.granted_at) {
       count += 1
       later_grants += F64(next_number) - F64(permit.number)
     }
@@ -515,9 +529,6 @@ fn find_long<Class: Key + Copy + Owned>(
 
   LongRequests { count, later_grants }
 }
-
-// How many of the class's requests run together, counting those that are moved to it late.
-fn Lane.peers(self) -> Size { @cohort.peers(@held) }
 
 // Requests that were running together usually fail for one reason, so they share one cut.
 fn Limiter.learn_from_failure(edit self, class: Class, permit: Permit) {
@@ -536,11 +547,14 @@ fn Limiter.learn_from_failure(edit self, class: Class, permit: Permit) {
   if edit @lanes.get(class) is some(lane) and edit lane.pace is some(pace) { pace.note_failure() }
   @estimate.note_failure()
   if permit.number < @first_since_backoff { return }
-  limit = @limit()
+  before = @limit()
   @estimate.back_off()
   @first_since_backoff = @next_number
-  if @paced_count > 0 and @estimate.limit.value < limit {
-    adjust_allowances(edit @lanes, @estimate.limit.value, @paced_count, is_cut: true)
+
+  // As in `move_limit`, no method may be called until the allowances have been adjusted.
+  after = @estimate.limit.value
+  if @paced_count > 0 and after < before {
+    adjust_allowances(edit @lanes, after, @paced_count, is_cut: true)
   }
 }
 
