@@ -459,7 +459,9 @@ fn kind_of<Class: Key + Copy + Owned>(class: Class, lane: read Lane?) -> Class? 
 // How many of the class's requests run together, counting those that are moved to it late.
 fn Lane.peers(self) -> Size { @cohort.peers(@held) }
 
-fn Limiter.learn_from_success(edit self, class: Class, success: Success<Class?>) {
+// Moves the limit, and then counts the success if its class is paced. This is inline because it's
+// on the path of every success.
+inline fn Limiter.learn_from_success(edit self, class: Class, success: Success<Class?>) {
   claim @min_limit() == old @min_limit() and @max_limit() == old @max_limit()
   claim if @limit() > old @limit() { 2 * success.in_flight >= old @limit() }
   claim if @limit() == old @limit() { @owed() == old @owed() }
@@ -478,8 +480,7 @@ fn Limiter.learn_from_success(edit self, class: Class, success: Success<Class?>)
   is_cut = @move_limit(success)
   if allowance is none { return }
 
-  // A success that lowered its own allowance ran under the old one, so it's no evidence for the
-  // new.
+  // A success that lowered its own allowance ran under the old one, and says nothing for the new.
   if is_cut and @allowance_for(class) != allowance { return }
   @count_success(class)
 }

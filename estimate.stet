@@ -18,8 +18,9 @@ pub type Estimate<Kind: Key + Copy + Owned> {
 pub fn Estimate.new(limit: Limit) -> Estimate<Kind> { Estimate { limit } }
 
 // Learns from a request that succeeded. This returns whether latency cut the limit, which a probe
-// doesn't count as. `find_long` is only called when a probe is due to lower the limit.
-pub fn Estimate.note_success(
+// doesn't count as. `find_long` is only called when a probe is due to lower the limit. It's
+// inline because it's on the path of every success.
+pub inline fn Estimate.note_success(
   edit self,
   success: Success<Kind>,
   find_long: fn(Sample<Kind>) -> LongRequests,

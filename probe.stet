@@ -31,8 +31,9 @@ pub fn Prober.probe(self) -> read Probe<Kind>? {
   if @phase is :probing(probe) { probe } else { none }
 }
 
-// Counts a success. If a halving is due, this returns the latest latencies, for `halve`.
-pub fn Prober.observe(
+// Counts a success. If a halving is due, this returns the latest latencies, for `halve`. It's
+// inline because it's on the path of every success.
+pub inline fn Prober.observe(
   edit self,
   success: Success<Kind>,
   limit: Limit,
