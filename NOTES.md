@@ -6,7 +6,7 @@
    permits that a paced class can't take. The permit that's being returned counts as in use, or a limit of 1
    could never rise.
 3. A class within its reserved share is admitted whenever total capacity remains, and pacing refuses only a
-   paced class that's beyond its share. Just after the limit changes, or during a probe beside long requests,
+   paced class that has filled its share. Just after the limit changes, or during a probe beside long requests,
    the reservations may not all fit. Nobody is then admitted beyond their share, and classes within theirs are
    admitted first come, first served. So one that always asks last can go without until a probe ends.
 4. No grant goes beyond the limit. No grant or move takes a permit that's reserved for another class, or takes
@@ -20,7 +20,8 @@
    however the load has changed.
 8. A healthy service whose latency is uneven but unchanging has hardly any requests refused, whether they come
    steadily or in batches. That's within the range that README.md gives, which leaves out slow requests that
-   are very rare or come in runs, and a load that swings sharply.
+   are very rare or come in runs, and a load that swings sharply. One shortfall hasn't been accepted: batches of
+   varying size with slightly uneven latency can have over 1% refused (the known fault in tests/batches.tests).
 9. Probes relieve an overload at little cost, and keep every other rule. An overloaded service isn't left for
    good with the limit at its maximum and every permit in use, where a lower limit within the bounds would more
    than halve its latency, even if some of its requests are ignored. A healthy service loses under 3% to probes,
